@@ -1,0 +1,21 @@
+# Notes
+
+## Open questions
+- **Which frontier state is the "most promising"?** SPEC.md doesn't say. Here each step is the move
+  with the least cost plus corrected estimate, and the target is the frontier state that such steps
+  lead to. If the user's estimates are consistent (no move lowers one by more than it costs), that
+  is the usual choice: the least cost to get there plus estimate. Otherwise a route counts as no
+  better than the worst-looking state on it, so a low guess can't hide what's known on the way there.
+- **What if no goal can be reached, and the agent's region is larger than its allowance?** A call
+  can't see that, so the agent keeps moving and its estimates keep rising. The caller has to limit
+  the trip.
+
+## Rules that must always hold
+1. No call expands more states than its allowance.
+2. Each step is a legal move from where the step before it ended.
+3. The steps lead toward the most promising frontier state.
+4. A learned estimate never falls.
+5. A learned estimate never exceeds the true distance, if the user's estimates didn't.
+6. The agent is never told that there's no route when there is one.
+7. The agent works its way out of dead ends: in a finite world where a goal can always still be
+   reached, it arrives, however poor the estimates and however small the allowance.
