@@ -6,6 +6,7 @@ pub module
 // Costs are whole numbers so that sums are exact. Rounding could lift an estimate past the truth.
 pub type Cost = Int where it > 0
 pub type Distance = Int where it >= 0
+pub type Limit = Int where it > 0
 
 pub data Move<State> { to: State, cost: Cost }
 
@@ -24,6 +25,15 @@ pub trait World {
 
 // How far a state seems to be from a goal, or that it's known to have no route to one.
 pub type Estimate = about(Distance) | unreachable
+
+// A sum of costs and an estimate didn't fit in an Int.
+pub data Overflow {}
+
+Overflow is Shown {
+  fn text(self) -> Text {
+    "a route's costs and estimate add up to more than an Int can hold"
+  }
+}
 
 // The estimates that have been raised so far. A table belongs to one world and its goal.
 pub type Learned<State: Key + Copy + Owned> { pub readonly raised: Map<State, Estimate> }

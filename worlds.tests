@@ -9,3 +9,12 @@ pub fn one_way(roads: [(Int, Int, Cost)], goals: [Int], guesses: [Distance] = []
   for state, guess in guesses { world.guesses[state] = guess }
   world
 }
+
+pub fn two_way(roads: [(Int, Int, Cost)], goals: [Int], guesses: [Distance] = []) -> Listed {
+  one_way(roads + roads.map(((from, to, cost)) => (to, from, cost)), goals, guesses)
+}
+
+// States 0 to `length` in a row, with the goal at the far end and no estimates.
+pub fn corridor(length: Size) -> Listed {
+  two_way(List.filled_by(length, state => (state, state + 1, Cost(1))), goals: [length])
+}

@@ -1,0 +1,99 @@
+// Explores the neighborhood of a state by A*, until the allowance is spent or a goal comes first.
+//
+// States are numbered as they're found, from 0 for the start, so that later work needn't hash them.
+import ./movenow { Cost, Distance, Estimate, Learned, Limit, Overflow, World }
+
+// A goal is never expanded, so it's always at the edge of a neighborhood.
+pub type Kind = expanded | frontier | goal
+
+pub data Node { kind: Kind, estimate: Estimate }
+
+// A move between two numbered states.
+pub data Link { from: Size, to: Size, cost: Cost }
+
+pub data Neighborhood<State: Key + Copy + Owned> {
+  states: Map<State, ()>,  // A state's number is its position here, and in `nodes`.
+  nodes: List<Node> = [],
+  links: List<Link> = [],  // Every move out of an expanded state.
+  expanded: Size = 0,
+}
+
+pub fn explore<State: Key + Copy + Owned>(
+  world: any World of State,
+  learned: Learned<State>,
+  start: State,
+  allowance: Limit,
+) -> Neighborhood<State> {
+  var area = Neighborhood<State> { states: Map() }, queue = Queue {}
+  first = area.number(world, learned, start)
+  queue.offer(first, 0, area.nodes[first].estimate)
+
+  while area.expanded < allowance and queue.pop() is some(next) {
+    match area.nodes[next.node].kind {
+      :goal => break
+      // Expanding a state again when a cheaper way to it turns up would add no link.
+      :expanded => continue
+      :frontier => {}
+    }
+
+    known = area.links.size
+    area.expand(world, learned, next.node)
+    for link in area.links[known..] {
+      node = area.nodes[link.to]
+      if node.kind is not :expanded {
+        queue.offer(link.to, add(next.traveled, link.cost), node.estimate)
+      }
+    }
+  }
+
+  area
+}
+
+// Returns a state's number, and adds the state if it's new.
+fn Neighborhood.number(
+  edit self,
+  world: any World of State,
+  learned: Learned<State>,
+  state: State,
+) -> Size {
+  number = @states.position_or_insert(state, ())
+  if number == @nodes.size {
+    kind: Kind = if world.is_goal(state) { :goal } else { :frontier }
+    @nodes.push(Node { kind, estimate: learned.estimate(world, state) })
+  }
+
+  number
+}
+
+fn Neighborhood.expand(edit self, world: any World of State, learned: Learned<State>, from: Size) {
+  moves = world.moves(@states.key_at(from))
+  for move in moves {
+    to = @number(world, learned, move.to)
+    @links.push(Link { from, to, cost: move.cost })
+  }
+
+  @nodes[from].kind = :expanded
+  @expanded += 1
+}
+
+pub fn add(a: Distance, b: Distance) -> Distance { a.checked_add(b) else fail Overflow {} }
+
+// The states that are waiting to be expanded, and the cheapest known way to each.
+type Queue { entries: Heap<Entry> = Heap(), cheapest: List<Distance?> = [] }
+
+type Entry { total: Distance, traveled: Distance, node: Size }
+
+fn Queue.offer(edit self, node: Size, traveled: Distance, estimate: Estimate) {
+  :about(left) = estimate else return
+  @cheapest.grow_to(node + 1, none)
+  if @cheapest[node] is some(known) and known <= traveled { return }
+  @cheapest[node] = traveled
+  @entries.push(Entry { total: add(traveled, left), traveled, node }, comes_first)
+}
+
+fn Queue.pop(edit self) -> Entry? { @entries.pop(comes_first) }
+
+// A tie goes to the state that's further along, so open ground is crossed and not flooded.
+fn comes_first(a: Entry, b: Entry) -> Bool {
+  (a.total, b.traveled, a.node) < (b.total, a.traveled, b.node)
+}
