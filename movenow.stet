@@ -3,6 +3,9 @@
 
 pub module
 
+import ./learning { Corrected }
+import ./lookahead { Neighborhood }
+
 // Costs are whole numbers so that sums are exact. Rounding could lift an estimate past the truth.
 pub type Cost = Int where it > 0
 pub type Distance = Int where it >= 0
@@ -26,6 +29,15 @@ pub trait World {
 // How far a state seems to be from a goal, or that it's known to have no route to one.
 pub type Estimate = about(Distance) | unreachable
 
+// `no_route` is certain, but it's only given once a call can see that there's no way out.
+pub type Decision<State> = go(Plan<State>) | at_goal | no_route
+
+pub data Plan<State> {
+  steps: List<Move<State>>,  // The moves to make now, in order. There's at least one.
+  target: State,             // The frontier state or the goal that they lead toward.
+  expanded: Size,            // How much of the allowance was used.
+}
+
 // A sum of costs and an estimate didn't fit in an Int.
 pub data Overflow {}
 
@@ -44,4 +56,47 @@ pub fn Learned.new() -> Learned<State> { Learned { raised: Map() } }
 pub fn Learned.estimate(self, world: any World of State, state: State) -> Estimate {
   if world.is_goal(state) { return :about(0) }
   @raised.get(state) else :about(world.estimate(state))
+}
+
+// Expands at most `allowance` states around `here`, raises the estimates of those that were too
+// low, and picks up to `max_steps` moves toward the most promising state at the frontier.
+//
+// The agent needn't take every step, since the next call can start anywhere.
+pub fn Learned.decide(
+  edit self,
+  world: any World of State,
+  here: State,
+  allowance: Limit,
+  max_steps: Limit = 1,
+) -> Decision<State> fails Overflow {
+  if world.is_goal(here) { return :at_goal }
+  area = lookahead.explore(world, self, here, allowance)
+  corrected = learning.correct(area.nodes, area.links)
+  @remember(area, corrected)
+
+  first = corrected[0].best else return :no_route
+  steps = best_steps(area, corrected, max_steps)
+  :go(Plan { steps, target: area.states.key_at(first.target), expanded: area.expanded })
+}
+
+fn Learned.remember(edit self, area: Neighborhood<State>, corrected: [Corrected]) {
+  for number, node in area.nodes {
+    estimate = corrected[number].estimate
+    if estimate != node.estimate { @raised.set(area.states.key_at(number), estimate) }
+  }
+}
+
+fn best_steps<State: Key + Copy + Owned>(
+  area: Neighborhood<State>,
+  corrected: [Corrected],
+  max_steps: Limit,
+) -> List<Move<State>> {
+  var steps = List<Move<State>>(), at: Size = 0
+  while steps.size < max_steps and corrected[at].best is some(choice) {
+    link = area.links[choice.link]
+    steps.push(Move { to: area.states.key_at(link.to), cost: link.cost })
+    at = link.to
+  }
+
+  steps
 }

@@ -1,4 +1,4 @@
-import ./worlds { one_way }
+import ./worlds { corridor, one_way, two_way }
 
 test "an estimate is the world's guess until something is learned" {
   world = one_way([], goals: [], guesses: [4, 5, 6])
@@ -12,4 +12,83 @@ test "an estimate is the world's guess until something is learned" {
 
 test "a goal is no distance away, whatever the world guesses" {
   expect Learned<Int>.new().estimate(one_way([], goals: [0], guesses: [7]), 0) == :about(0)
+}
+
+fn stops(decision: Decision<Int>) -> List<Int> {
+  :go(plan) = decision else panic("there should be a plan")
+  plan.steps.map(step => step.to)
+}
+
+test "a call looks ahead, learns and commits to a few steps" {
+  var learned = Learned<Int>.new()
+  steps: List<Move<Int>> = [Move { to: 1, cost: 1 }, Move { to: 2, cost: 1 }]
+  expect learned.decide(corridor(9), 0, 3, 2) == :go(Plan { steps, target: 3, expanded: 3 })
+  expect learned.raised == Map.of_pairs([(0, :about(3)), (1, :about(2)), (2, :about(1))])
+}
+
+test "the steps stop at the frontier, or at a goal" {
+  var learned = Learned<Int>.new()
+  expect stops(learned.decide(corridor(4), 0, 2, 99)) == [1, 2]
+  expect stops(learned.decide(corridor(4), 2, Int.max_value(), Int.max_value())) == [3, 4]
+  expect learned.decide(corridor(4), 4, 1) == :at_goal
+}
+
+test "estimates that were right take no room" {
+  var learned = Learned<Int>.new()
+  _ = learned.decide(two_way([(0, 1, 2), (1, 2, 3)], goals: [2], guesses: [5, 3]), 0, 9)
+  expect learned.raised.is_empty()
+}
+
+test "the agent backs out of a dead end, and stays out of it next time" {
+  world = two_way([(0, 1, 1), (0, 2, 1), (2, 3, 2)], goals: [3], guesses: [2, 1, 2])
+  var learned = Learned<Int>.new()
+  for (here, next) in [(0, 1), (1, 0), (0, 2), (2, 3), (0, 2)] {
+    expect stops(learned.decide(world, here, 1)) == [next]
+  }
+}
+
+test "a copy of a table is unchanged by what the original learns" {
+  var learned = Learned<Int>.new()
+  _ = learned.decide(corridor(9), 0, 1)
+  earlier = learned
+  _ = learned.decide(corridor(9), 0, 5)
+  expect earlier.estimate(corridor(9), 0) == :about(1)
+  expect learned.estimate(corridor(9), 0) == :about(5)
+}
+
+test "of two moves to one state it takes the cheaper, and it never stands still" {
+  world = one_way([(0, 0, 1), (0, 1, 7), (0, 1, 5), (0, 1, 6)], goals: [1])
+  var learned = Learned<Int>.new()
+  expect learned.decide(world, 0, 1) is :go(plan) and plan.steps == [Move { to: 1, cost: 5 }]
+}
+
+test "there's no route from a state with no moves" {
+  var learned = Learned<Int>.new()
+  expect learned.decide(one_way([], goals: [1]), 0, 1) == :no_route
+}
+
+test "a sealed room is recognized if it fits in the allowance, and then remembered" {
+  world = two_way([(0, 1, 1), (1, 2, 1)], goals: [3])
+  var learned = Learned<Int>.new()
+  expect learned.decide(world, 0, 2) is :go(_)
+  expect learned.decide(world, 0, 3) == :no_route
+  expect learned.decide(world, 1, 1) == :no_route
+}
+
+test "a one-way trap that has been seen costs no more lookahead" {
+  world = one_way([(0, 1, 1), (1, 2, 1), (2, 1, 1), (0, 3, 50)], goals: [3])
+  var learned = Learned<Int>.new()
+  expect learned.decide(world, 0, 9) is :go(first) and first.target == 3 and first.expanded == 3
+  expect learned.decide(world, 0, 9) is :go(again) and again.target == 3 and again.expanded == 1
+}
+
+test "the largest distance is exact, and a larger one fails and teaches nothing" {
+  most = Int.max_value()
+  var learned = Learned<Int>.new()
+  expect learned.decide(one_way([(0, 1, 1), (1, 2, most)], goals: [2]), 0, 9) fails Overflow {}
+  expect learned.raised.is_empty()
+
+  world = one_way([(0, 1, 1), (1, 2, most - 1)], goals: [2])
+  expect stops(learned.decide(world, 0, 9, 9)) == [1, 2]
+  expect learned.estimate(world, 0) == :about(most)
 }
