@@ -1,0 +1,167 @@
+// Checks single calls against a slow model. The world itself reports which states were expanded.
+import random
+import ./movenow { Decision, Distance, Learned, Move, World }
+import ./listed { Listed }
+import ./samples { Guesses, sample }
+
+// Stands for "unreachable" in the model. It's far beyond any distance in a sample.
+const endless = 1_000_000
+
+port Watch {
+  expanded(state: Int)
+}
+
+type Notebook { states: List<Int> = [] }
+
+Notebook is Watch {
+  fn expanded(edit self, state: Int) { @states.push(state) }
+}
+
+type Watched { world: Listed }
+
+Watched is World {
+  State = Int
+
+  fn moves(self, state: Int) -> List<Move<Int>> {
+    Watch.expanded(state)
+    @world.moves(state)
+  }
+
+  fn is_goal(self, state: Int) -> Bool { @world.is_goal(state) }
+  fn estimate(self, state: Int) -> Distance { @world.estimate(state) }
+}
+
+// One call, with every state's estimate before and after it.
+type Call {
+  world: Listed,
+  truth: List<Int?>,
+  here: Int,
+  allowance: Int,
+  max_steps: Int,
+  before: List<Int>,
+  after: List<Int>,
+  inside: List<Int>,
+  decision: Decision<Int>,
+}
+
+// Makes calls from random states in each of several worlds, keeping one table for each world.
+fn calls(seed: u32, guesses: Guesses) -> List<Call> {
+  var rng = random.new(seed), made = List<Call>()
+  for _ in 0..10 {
+    drawn = sample(edit rng, guesses, is_safe: false)
+    (world, truth) = (drawn.world, drawn.truth)
+    var learned = Learned<Int>.new()
+    for _ in 0..8 {
+      (here, allowance, max_steps) = (rng.below(truth.size), 1 + rng.below(9), 1 + rng.below(5))
+      before = estimates(learned, world, truth.size)
+      var notebook = Notebook {}
+      decision = with Watch = edit notebook {
+        learned.decide(Watched { world }, here, allowance, max_steps)
+      }
+
+      after = estimates(learned, world, truth.size)
+      inside = notebook.states
+      made.push(Call { world, truth, here, allowance, max_steps, before, after, inside, decision })
+    }
+  }
+
+  made
+}
+
+fn estimates(learned: Learned<Int>, world: Listed, size: Size) -> List<Int> {
+  List.filled_by(size, state => match learned.estimate(world, state) {
+    :about(distance) => Int(distance)
+    :unreachable => endless
+  })
+}
+
+fn least_onward(world: Listed, values: [Int], state: Int) -> Int {
+  var least = endless
+  for move in world.moves(state) { least = min(least, move.cost + values[move.to]) }
+  least
+}
+
+// The cheapest cost to each state, moving only out of the states that the call expanded.
+fn Call.costs_from(self, start: Int) -> List<Int> {
+  var costs = List.filled(@truth.size, endless)
+  costs[start] = 0
+  for _ in @inside {
+    for from in @inside {
+      for move in @world.moves(from) {
+        costs[move.to] = min(costs[move.to], costs[from] + move.cost)
+      }
+    }
+  }
+
+  costs
+}
+
+test "no call expands more than its allowance, or a state twice, or a goal" (seed: u32) {
+  for call in calls(seed, each(Guesses.all)) {
+    expect call.inside.size <= call.allowance
+    expect Set.of(call.inside).size == call.inside.size
+    expect not call.inside.any(state => call.world.is_goal(state))
+    if call.decision is :go(plan) { expect plan.expanded == call.inside.size }
+  }
+}
+
+test "estimates never fall, and are corrected just as the model says" (seed: u32) {
+  for call in calls(seed, each(Guesses.all)) {
+    for state, estimate in call.after { expect estimate >= call.before[state] }
+
+    var model = copy call.before
+    for state in call.inside { model[state] = endless }
+    for _ in call.inside {
+      for state in call.inside {
+        model[state] = max(call.before[state], least_onward(call.world, model, state))
+      }
+    }
+
+    expect call.after == model
+  }
+}
+
+test "estimates never pass the truth if the guesses didn't" (seed: u32) {
+  for call in calls(seed, each(Guesses.consistent, Guesses.low)) {
+    for state, estimate in call.after { expect estimate <= (call.truth[state] else endless) }
+  }
+}
+
+test "a state that has a route is never given up on" (seed: u32) {
+  for call in calls(seed, each(Guesses.all)) {
+    expect (call.decision is :at_goal) == (call.truth[call.here] == 0)
+    expect (call.decision is :no_route) == (call.after[call.here] == endless)
+    for state, estimate in call.after { expect estimate < endless or call.truth[state] is none }
+  }
+}
+
+test "each step is legal, has no better rival, and can lead on to the target" (seed: u32) {
+  for call in calls(seed, each(Guesses.all)) {
+    :go(plan) = call.decision else continue
+    var at = call.here
+    for step in plan.steps {
+      expect call.inside.has(at) and call.world.moves(at).has(step)
+      expect step.cost + call.after[step.to] == least_onward(call.world, call.after, at)
+      at = step.to
+    }
+
+    expect not call.inside.has(plan.target) and call.costs_from(at)[plan.target] < endless
+    expect plan.steps.size <= call.max_steps
+    expect plan.steps.size == call.max_steps or at == plan.target
+  }
+}
+
+test "with consistent guesses, the steps begin a cheapest way to the best frontier" (seed: u32) {
+  for call in calls(seed, :consistent) {
+    :go(plan) = call.decision else continue
+    costs = call.costs_from(call.here)
+    promise = costs[plan.target] + call.before[plan.target]
+    for state, cost in costs {
+      expect call.inside.has(state) or promise <= cost + call.before[state]
+    }
+
+    rest = call.costs_from(plan.steps[plan.steps.size - 1].to)[plan.target]
+    expect plan.steps.sum(step => Int(step.cost)) + rest == costs[plan.target]
+    expect plan.expanded == call.allowance or call.world.is_goal(plan.target)
+  }
+}
