@@ -9,6 +9,8 @@
 - **What if no goal can be reached, and the agent's region is larger than its allowance?** A call
   can't see that, so the agent keeps moving and its estimates keep rising. The caller has to limit
   the trip.
+- **Must an agent arrive in an endless world?** Here it needn't. Each call keeps rules 1 to 6, but
+  unexplored ground can look better than the way back for ever.
 
 ## Rules that must always hold
 1. No call expands more states than its allowance.

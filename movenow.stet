@@ -29,6 +29,10 @@ pub trait World {
 // How far a state seems to be from a goal, or that it's known to have no route to one.
 pub type Estimate = about(Distance) | unreachable
 
+pub fn Estimate.distance(self) -> Distance? {
+  if self is :about(known) { known } else { none }
+}
+
 // `no_route` is certain, but it's only given once a call can see that there's no way out.
 pub type Decision<State> = go(Plan<State>) | at_goal | no_route
 
@@ -49,6 +53,27 @@ Overflow is Shown {
 
 // The estimates that have been raised so far. A table belongs to one world and its goal.
 pub type Learned<State: Key + Copy + Owned> { pub readonly raised: Map<State, Estimate> }
+
+Learned is Equal
+
+// A format such as JSON writes a table as (state, distance) pairs, with none for unreachable.
+pub Learned<State: Key + Copy + Owned> is StandIn {
+  rejection = "must list each state only once"
+
+  fn stand_in(self) -> List<(State, Distance?)> {
+    @raised.map((state, estimate) => (state, estimate.distance()))
+  }
+
+  fn from_stand_in(take pairs: List<(State, Distance?)>) -> Learned<State>? {
+    var raised = Map<State, Estimate>()
+    for (state, distance) in take pairs {
+      estimate: Estimate = if distance is some(known) { :about(known) } else { :unreachable }
+      if raised.put(state, estimate) is not none { return none }
+    }
+
+    Learned { raised }
+  }
+}
 
 pub fn Learned.new() -> Learned<State> { Learned { raised: Map() } }
 

@@ -1,3 +1,5 @@
+import bytes
+import json
 import ./worlds { corridor, one_way, two_way }
 
 test "an estimate is the world's guess until something is learned" {
@@ -91,4 +93,22 @@ test "the largest distance is exact, and a larger one fails and teaches nothing"
   world = one_way([(0, 1, 1), (1, 2, most - 1)], goals: [2])
   expect stops(learned.decide(world, 0, 9, 9)) == [1, 2]
   expect learned.estimate(world, 0) == :about(most)
+}
+
+test "a table can be saved, and carries on where it left off" {
+  world = one_way([(0, 1, 1), (0, 2, 2), (2, 3, 4)], goals: [3])
+  var learned = Learned<Int>.new()
+  _ = learned.decide(world, 0, 2)
+  expect bytes.try_decode<Learned<Int>>(bytes.encode(learned)) == learned
+
+  text = json.encode(learned)
+  expect text == `[[0,2],[1,null]]`
+  var loaded = json.decode<Learned<Int>>(text)
+  expect loaded.decide(world, 0, 2) == learned.decide(world, 0, 2)
+  expect loaded == learned
+}
+
+test "a saved table with a negative distance or a repeated state is refused" {
+  text = each(`[[0,-1]]`, `[[0,2],[0,1]]`)
+  expect json.try_decode<Learned<Int>>(text) is none
 }
