@@ -9,6 +9,6 @@ test "the robot blunders into the cup, and later takes the shortest way round it
   trips = printed.lines().filter(line => line.starts_with("Trip"))
   expect trips.first() == "Trip 1: 96 steps, 66 estimates remembered"
 
-  // 20 across, 4 up and 4 down.
+  // The shortest way is 20 steps across, 4 up and 4 down.
   expect trips.last() == "Trip 5: 28 steps, 104 estimates remembered"
 }
