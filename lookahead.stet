@@ -1,7 +1,7 @@
 // Explores the neighborhood of a state by A*, until the allowance is spent or a goal comes first.
 //
 // States are numbered as they're found, from 0 for the start, so that later work needn't hash them.
-import ./movenow { Cost, Distance, Estimate, Learned, Limit, Overflow, World }
+import ./movenow { Cost, Distance, Estimate, Learned, Limit, Move, Overflow, World }
 
 // A goal is never expanded, so it's always at the edge of a neighborhood.
 pub type Kind = expanded | frontier | goal
@@ -24,11 +24,16 @@ pub fn explore<State: Key + Copy + Owned>(
   start: State,
   allowance: Limit,
 ) -> Neighborhood<State> {
+  claim moves_from.calls.size <= allowance
+  claim if succeeds { result.expanded == moves_from.calls.size }
+
   var area = Neighborhood<State> { states: Map() }, queue = Queue {}
   first = area.number(world, learned, start)
   queue.offer(first, 0, area.nodes[first].estimate)
 
   while area.expanded < allowance and queue.pop() is some(next) {
+    invariant moves_from.calls.size == area.expanded and area.expanded <= allowance
+
     match area.nodes[next.node].kind {
       :goal => break
       // Expanding a state again when a cheaper way to it turns up would add no link.
@@ -66,7 +71,7 @@ fn Neighborhood.number(
 }
 
 fn Neighborhood.expand(edit self, world: any World of State, learned: Learned<State>, from: Size) {
-  moves = world.moves(@states.key_at(from))
+  moves = moves_from(world, @states.key_at(from))
   for move in moves {
     to = @number(world, learned, move.to)
     @links.push(Link { from, to, cost: move.cost })
@@ -74,6 +79,14 @@ fn Neighborhood.expand(edit self, world: any World of State, learned: Learned<St
 
   @nodes[from].kind = :expanded
   @expanded += 1
+}
+
+// The only place that asks a world for moves, so that claims can count the expansions.
+pub fn moves_from<State: Key + Copy + Owned>(
+  world: any World of State,
+  state: State,
+) -> List<Move<State>> {
+  world.moves(state)
 }
 
 pub fn add(a: Distance, b: Distance) -> Distance { a.checked_add(b) else fail Overflow {} }

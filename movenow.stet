@@ -94,6 +94,9 @@ pub fn Learned.decide(
   allowance: Limit,
   max_steps: Limit = 1,
 ) -> Decision<State> fails Overflow {
+  claim lookahead.moves_from.calls.size <= allowance
+  claim if succeeds and result is :go(plan) { plan.expanded == lookahead.moves_from.calls.size }
+
   if world.is_goal(here) { return :at_goal }
   area = lookahead.explore(world, self, here, allowance)
   corrected = learning.correct(area.nodes, area.links)
