@@ -1,5 +1,5 @@
 // Corrects the estimates inside a neighborhood, by Dijkstra's algorithm from its edge inward.
-import ./lookahead { Link, Node, add }
+import ./lookahead { Link, Node, add, are_linked }
 import ./movenow { Distance, Estimate }
 
 // `best` is none at the neighborhood's edge, and where there's no way out.
@@ -12,21 +12,49 @@ type Entry { distance: Distance, node: Size }
 
 // Raises each expanded node's estimate to the least cost plus corrected estimate of its links.
 pub fn correct(nodes: [Node], links: [Link]) -> List<Corrected> {
+  proved require are_linked(nodes, links)
+  claim if succeeds { is_solution(nodes, links, result) }
+
   incoming = Incoming.of(links, nodes.size)
   var corrected = List<Corrected>(), waiting = Heap<Entry>()
   for number, node in nodes {
+    invariant corrected.size == number
+    invariant every n in 0..number {
+      corrected[n].best is none and is_justified(nodes, links, corrected, n)
+    }
+
+    invariant every n in 0..number {
+      corrected[n].estimate is :unreachable or is_waiting(waiting.items(), corrected, n)
+    }
+
     estimate: Estimate = if node.kind is :expanded { :unreachable } else { node.estimate }
     corrected.push(Corrected { estimate })
     if estimate is :about(distance) { waiting.push(Entry { distance, node: number }, is_nearer) }
   }
 
   while waiting.pop(is_nearer) is some(next) {
+    invariant corrected.size == nodes.size
+    invariant every n in 0..nodes.size { is_justified(nodes, links, corrected, n) }
+    invariant every other in links {
+      is_considered(corrected, other) or is_waiting(waiting.items(), corrected, other.to)
+    }
+
     // An entry is left behind when a shorter way is found.
     if corrected[next.node].estimate != :about(next.distance) { continue }
 
     target = corrected[next.node].best?.target else next.node
     var cursor = incoming.last[next.node]
     while cursor is some(link) {
+      invariant corrected.size == nodes.size
+      invariant if cursor is some(at) { at < links.size and links[at].to == next.node }
+      invariant corrected[next.node].estimate is :about(now) and now <= next.distance
+      invariant every n in 0..nodes.size { is_justified(nodes, links, corrected, n) }
+      invariant every number, other in links {
+        is_considered(corrected, other)
+          or is_waiting(waiting.items(), corrected, other.to)
+          or (is_current(next, corrected, other.to) and cursor is some(at) and number <= at)
+      }
+
       cursor = incoming.previous[link]
       from = links[link].from
       :about(floor) = nodes[from].estimate else panic("an unreachable state is never expanded")
@@ -63,11 +91,61 @@ fn guesswork(target: Node) -> (Bool, Distance) {
 type Incoming { last: List<Size?>, previous: List<Size?> }
 
 fn Incoming.of(links: [Link], node_count: Size) -> Incoming {
+  claim result.last.size == node_count and result.previous.size == links.size
+  claim every node in 0..node_count { is_last_into(links, node, links.size, result.last[node]) }
+  claim every n, link in links { is_last_into(links, link.to, n, result.previous[n]) }
+
   var last = List<Size?>.filled(node_count, none), previous = List<Size?>()
   for number, link in links {
+    invariant last.size == node_count and previous.size == number
+    invariant every node in 0..node_count { is_last_into(links, node, number, last[node]) }
+    invariant every n in 0..number { is_last_into(links, links[n].to, n, previous[n]) }
+
     previous.push(last[link.to])
     last[link.to] = number
   }
 
   Incoming { last, previous }
+}
+
+// Each estimate comes from its node's best choice, and no link would be a better one.
+pub spec fn is_solution(nodes: [Node], links: [Link], corrected: [Corrected]) -> Bool {
+  corrected.size == nodes.size
+    and (every n in 0..nodes.size { is_justified(nodes, links, corrected, n) })
+    and every link in links { is_considered(corrected, link) }
+}
+
+pub spec fn is_justified(nodes: [Node], links: [Link], corrected: [Corrected], n: Int) -> Bool {
+  estimate = corrected[n].estimate
+  if nodes[n].kind is not :expanded {
+    return estimate == nodes[n].estimate and corrected[n].best is none
+  }
+
+  best = corrected[n].best else return estimate is :unreachable
+  best.link < links.size
+    and links[best.link].from == n
+    and corrected[links[best.link].to].estimate is :about(rest)
+    and links[best.link].cost + rest <= best.distance
+    and nodes[n].estimate is :about(floor)
+    and estimate is :about(distance)
+    and distance == max(floor, best.distance)
+}
+
+pub spec fn is_considered(corrected: [Corrected], link: Link) -> Bool {
+  :about(rest) = corrected[link.to].estimate else return true
+  corrected[link.from].best is some(best) and best.distance <= link.cost + rest
+}
+
+spec fn is_current(entry: Entry, corrected: [Corrected], node: Int) -> Bool {
+  entry.node == node and corrected[node].estimate == :about(entry.distance)
+}
+
+spec fn is_waiting(waiting: [Entry], corrected: [Corrected], node: Int) -> Bool {
+  any entry in waiting { is_current(entry, corrected, node) }
+}
+
+// Whether `found` is the last of the links before `end` that leads to the node.
+spec fn is_last_into(links: [Link], node: Int, end: Int, found: Size?) -> Bool {
+  (if found is some(at) { at < end and links[at].to == node } else { true })
+    and every n in 0..end { links[n].to != node or (found is some(at) and n <= at) }
 }

@@ -26,6 +26,7 @@ pub fn explore<State: Key + Copy + Owned>(
 ) -> Neighborhood<State> {
   claim moves_from.calls.size <= allowance
   claim if succeeds { result.expanded == moves_from.calls.size }
+  claim if succeeds { are_linked(result.nodes, result.links) }
 
   var area = Neighborhood<State> { states: Map() }, queue = Queue {}
   first = area.number(world, learned, start)
@@ -33,6 +34,7 @@ pub fn explore<State: Key + Copy + Owned>(
 
   while area.expanded < allowance and queue.pop() is some(next) {
     invariant moves_from.calls.size == area.expanded and area.expanded <= allowance
+    invariant area.nodes.size == area.states.size and are_linked(area.nodes, area.links)
 
     match area.nodes[next.node].kind {
       :goal => break
@@ -109,4 +111,10 @@ fn Queue.pop(edit self) -> Entry? { @entries.pop(comes_first) }
 // A tie goes to the state that's further along, so open ground is crossed and not flooded.
 fn comes_first(a: Entry, b: Entry) -> Bool {
   (a.total, b.traveled, a.node) < (b.total, a.traveled, b.node)
+}
+
+pub spec fn are_linked(nodes: [Node], links: [Link]) -> Bool {
+  every link in links {
+    link.from < nodes.size and link.to < nodes.size and nodes[link.from].kind is :expanded
+  }
 }
