@@ -26,7 +26,10 @@ pub fn explore<State: Key + Copy + Owned>(
 ) -> Neighborhood<State> {
   claim moves_from.calls.size <= allowance
   claim if succeeds { result.expanded == moves_from.calls.size }
-  claim if succeeds { are_linked(result.nodes, result.links) }
+  claim if succeeds { result.mirrors(world, learned) and result.begins_at(start) }
+  claim if succeeds {
+    result.nodes[0].kind is not :frontier or result.nodes[0].estimate is :unreachable
+  }
 
   var area = Neighborhood<State> { states: Map() }, queue = Queue {}
   first = area.number(world, learned, start)
@@ -34,7 +37,10 @@ pub fn explore<State: Key + Copy + Owned>(
 
   while area.expanded < allowance and queue.pop() is some(next) {
     invariant moves_from.calls.size == area.expanded and area.expanded <= allowance
-    invariant area.nodes.size == area.states.size and are_linked(area.nodes, area.links)
+    invariant area.mirrors(world, learned) and area.begins_at(start)
+    invariant (area.nodes[0].kind is :expanded) == (area.expanded > 0)
+    invariant area.expanded > 0 or every entry in queue.entries.items() { entry.node == 0 }
+    invariant area.expanded > 0 or queue.entries.size > 0 or area.nodes[0].estimate is :unreachable
 
     match area.nodes[next.node].kind {
       :goal => break
@@ -73,8 +79,31 @@ fn Neighborhood.number(
 }
 
 fn Neighborhood.expand(edit self, world: any World of State, learned: Learned<State>, from: Size) {
+  proved require @mirrors(world, learned) and from < @nodes.size and @nodes[from].kind is :frontier
+  claim @mirrors(world, learned) and @expanded == old @expanded + 1
+  claim @nodes.size >= old @nodes.size and @nodes[from].kind is :expanded
+  claim every n, node in old @nodes {
+    @states.key_at(n) == (old @states).key_at(n) and (n == from or @nodes[n] == node)
+  }
+
   moves = moves_from(world, @states.key_at(from))
-  for move in moves {
+  for done, move in moves {
+    invariant @has_true_nodes(world, learned) and @nodes.size >= old @nodes.size
+    invariant every n, node in @nodes {
+      if n < old @nodes.size {
+        @states.key_at(n) == (old @states).key_at(n) and node == (old @nodes)[n]
+      } else {
+        node.kind is not :expanded
+      }
+    }
+
+    invariant @links.size == old @links.size + done and (old @links).is_prefix_of(@links)
+    invariant every n in old @links.size..@links.size {
+      @is_link_for(@links[n], from, moves[n - old @links.size])
+    }
+
+    invariant every n in 0..done { @is_link_for(@links[old @links.size + n], from, moves[n]) }
+
     to = @number(world, learned, move.to)
     @links.push(Link { from, to, cost: move.cost })
   }
@@ -117,4 +146,50 @@ pub spec fn are_linked(nodes: [Node], links: [Link]) -> Bool {
   every link in links {
     link.from < nodes.size and link.to < nodes.size and nodes[link.from].kind is :expanded
   }
+}
+
+pub spec fn Neighborhood.begins_at(self, start: State) -> Bool {
+  @states.size > 0 and @states.key_at(0) == start
+}
+
+// The nodes say what the world and the table do, and the links are just the expanded states' moves.
+pub spec fn Neighborhood.mirrors(self, world: any World of State, learned: Learned<State>) -> Bool {
+  @has_true_nodes(world, learned)
+    and are_linked(@nodes, @links)
+    and @has_only_moves(world)
+    and @has_all_moves(world)
+}
+
+spec fn Neighborhood.has_true_nodes(
+  self,
+  world: any World of State,
+  learned: Learned<State>,
+) -> Bool {
+  @nodes.size == @states.size and every n, node in @nodes {
+    node.estimate == learned.estimate(world, @states.key_at(n))
+      and (node.kind is :goal) == world.is_goal(@states.key_at(n))
+  }
+}
+
+spec fn Neighborhood.has_only_moves(self, world: any World of State) -> Bool {
+  every link in @links {
+    any move in world.moves(@states.key_at(link.from)) { @is_link_for(link, link.from, move) }
+  }
+}
+
+spec fn Neighborhood.has_all_moves(self, world: any World of State) -> Bool {
+  every n, node in @nodes {
+    if node.kind is :expanded {
+      every move in world.moves(@states.key_at(n)) {
+        any link in @links { @is_link_for(link, n, move) }
+      }
+    }
+  }
+}
+
+spec fn Neighborhood.is_link_for(self, link: Link, from: Int, move: Move<State>) -> Bool {
+  link.from == from
+    and link.cost == move.cost
+    and link.to < @states.size
+    and @states.key_at(link.to) == move.to
 }

@@ -3,6 +3,8 @@
 
 pub module
 
+part proofs/table
+
 import ./learning { Corrected }
 import ./lookahead { Neighborhood }
 
@@ -96,11 +98,19 @@ pub fn Learned.decide(
 ) -> Decision<State> fails Overflow {
   claim lookahead.moves_from.calls.size <= allowance
   claim if succeeds and result is :go(plan) { plan.expanded == lookahead.moves_from.calls.size }
+  claim if fails { identical(self, old self) }
+  claim @is_correction_of(old self, world)
+  claim if succeeds { (result is :at_goal) == world.is_goal(here) }
+  claim if succeeds {
+    (result is :no_route) == (@estimate(world, here) is :unreachable)
+  }
 
   if world.is_goal(here) { return :at_goal }
   area = lookahead.explore(world, self, here, allowance)
   corrected = learning.correct(area.nodes, area.links)
   @remember(area, corrected)
+  proof agrees_after_learning(world, old self, self, area, corrected)
+  proof learning_corrects(world, old self, self, area, corrected)
 
   first = corrected[0].best else return :no_route
   steps = best_steps(area, corrected, max_steps)
@@ -108,7 +118,12 @@ pub fn Learned.decide(
 }
 
 fn Learned.remember(edit self, area: Neighborhood<State>, corrected: [Corrected]) {
+  proved require area.nodes.size == area.states.size and corrected.size == area.nodes.size
+  claim is_stored(old self, self, area, corrected, area.nodes.size)
+
   for number, node in area.nodes {
+    invariant is_stored(old self, self, area, corrected, number)
+
     estimate = corrected[number].estimate
     if estimate != node.estimate { @raised.set(area.states.key_at(number), estimate) }
   }
@@ -127,4 +142,35 @@ fn best_steps<State: Key + Copy + Owned>(
   }
 
   steps
+}
+
+// No estimate has fallen, and none has risen past any move's cost plus the estimate where it ends.
+pub spec fn Learned.is_correction_of(
+  self,
+  earlier: Learned<State>,
+  world: any World of State,
+) -> Bool {
+  every state: State { @corrects(earlier, world, state) }
+}
+
+pub spec fn Learned.corrects(
+  self,
+  earlier: Learned<State>,
+  world: any World of State,
+  state: State,
+) -> Bool {
+  was = earlier.estimate(world, state)
+  now = @estimate(world, state)
+  was.is_at_most(now)
+    and (now == was or every move in world.moves(state) {
+      now.is_at_most_sum(move.cost, @estimate(world, move.to))
+    })
+}
+
+// In these two, unreachable counts as infinity.
+pub spec fn Estimate.is_at_most(self, other: Estimate) -> Bool { @is_at_most_sum(0, other) }
+
+pub spec fn Estimate.is_at_most_sum(self, cost: Int, other: Estimate) -> Bool {
+  :about(rest) = other else return true
+  self is :about(distance) and distance <= cost + rest
 }
