@@ -12,7 +12,7 @@ type Entry { distance: Distance, node: Size }
 
 // Raises each expanded node's estimate to the least cost plus corrected estimate of its links.
 pub fn correct(nodes: [Node], links: [Link]) -> List<Corrected> {
-  proved require are_linked(nodes, links)
+  require are_linked(nodes, links)
   claim if succeeds { is_solution(nodes, links, result) }
 
   incoming = Incoming.of(links, nodes.size)

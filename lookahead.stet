@@ -79,16 +79,22 @@ fn Neighborhood.number(
 }
 
 fn Neighborhood.expand(edit self, world: any World of State, learned: Learned<State>, from: Size) {
-  proved require @mirrors(world, learned) and from < @nodes.size and @nodes[from].kind is :frontier
-  claim @mirrors(world, learned) and @expanded == old @expanded + 1
+  // This isn't a `proved require`, since every importer would have to prove that for its own world.
+  spec is_ready = (old self).mirrors(world, learned) and (old @nodes).get(from)?.kind == :frontier
+
+  require @nodes.size == @states.size
+  claim if is_ready { @mirrors(world, learned) }
+  claim @expanded == old @expanded + 1
   claim @nodes.size >= old @nodes.size and @nodes[from].kind is :expanded
   claim every n, node in old @nodes {
     @states.key_at(n) == (old @states).key_at(n) and (n == from or @nodes[n] == node)
   }
 
+  spec known = @links.size
   moves = moves_from(world, @states.key_at(from))
   for done, move in moves {
-    invariant @has_true_nodes(world, learned) and @nodes.size >= old @nodes.size
+    invariant if is_ready { @has_true_nodes(world, learned) }
+    invariant @nodes.size == @states.size and @nodes.size >= old @nodes.size
     invariant every n, node in @nodes {
       if n < old @nodes.size {
         @states.key_at(n) == (old @states).key_at(n) and node == (old @nodes)[n]
@@ -97,12 +103,9 @@ fn Neighborhood.expand(edit self, world: any World of State, learned: Learned<St
       }
     }
 
-    invariant @links.size == old @links.size + done and (old @links).is_prefix_of(@links)
-    invariant every n in old @links.size..@links.size {
-      @is_link_for(@links[n], from, moves[n - old @links.size])
-    }
-
-    invariant every n in 0..done { @is_link_for(@links[old @links.size + n], from, moves[n]) }
+    invariant @links.size == known + done and (old @links).is_prefix_of(@links)
+    invariant every n in known..@links.size { @is_link_for(@links[n], from, moves[n - known]) }
+    invariant every n in 0..done { @is_link_for(@links[known + n], from, moves[n]) }
 
     to = @number(world, learned, move.to)
     @links.push(Link { from, to, cost: move.cost })
@@ -118,6 +121,11 @@ pub fn moves_from<State: Key + Copy + Owned>(
   state: State,
 ) -> List<Move<State>> {
   world.moves(state)
+}
+
+// Whether every link joins two of the nodes, and starts at an expanded one.
+pub fn are_linked(nodes: [Node], links: [Link]) -> Bool {
+  links.all(link => link.to < nodes.size and nodes.get(link.from)?.kind == :expanded)
 }
 
 pub fn add(a: Distance, b: Distance) -> Distance { a.checked_add(b) else fail Overflow {} }
@@ -140,12 +148,6 @@ fn Queue.pop(edit self) -> Entry? { @entries.pop(comes_first) }
 // A tie goes to the state that's further along, so open ground is crossed and not flooded.
 fn comes_first(a: Entry, b: Entry) -> Bool {
   (a.total, b.traveled, a.node) < (b.total, a.traveled, b.node)
-}
-
-pub spec fn are_linked(nodes: [Node], links: [Link]) -> Bool {
-  every link in links {
-    link.from < nodes.size and link.to < nodes.size and nodes[link.from].kind is :expanded
-  }
 }
 
 pub spec fn Neighborhood.begins_at(self, start: State) -> Bool {

@@ -118,7 +118,7 @@ pub fn Learned.decide(
 }
 
 fn Learned.remember(edit self, area: Neighborhood<State>, corrected: [Corrected]) {
-  proved require area.nodes.size == area.states.size and corrected.size == area.nodes.size
+  require area.nodes.size == area.states.size, corrected.size == area.nodes.size
   claim is_stored(old self, self, area, corrected, area.nodes.size)
 
   for number, node in area.nodes {

@@ -1,7 +1,9 @@
 // Generic code is proved for the types that it's given, so this gives it a world that can be any
 // finite graph.
 import ./listed { Listed }
-import ./movenow { Decision, Learned, Limit }
+import ./movenow { Decision, Learned, Limit, Move }
+
+pub type Route = List<Move<Int>>
 
 pub fn decide(
   edit learned: Learned<Int>,
@@ -12,6 +14,98 @@ pub fn decide(
 ) -> Decision<Int> {
   // This counts in the world itself, so no expansion can go round it.
   claim Listed.moves.calls.size <= allowance
+  claim if is_admissible(old learned, world) { is_admissible(learned, world) }
+  claim if loses_no_route(old learned, world) { loses_no_route(learned, world) }
+  claim if loses_no_route(old learned, world) and succeeds and result is :no_route {
+    every route: Route { not reaches_goal(world, here, route) }
+  }
 
-  learned.decide(world, here, allowance, max_steps)
+  decision = learned.decide(world, here, allowance, max_steps)
+  proof correcting_is_safe(world, old learned, learned)
+  decision
+}
+
+// A new table meets the conditions above, and each call keeps them, so they hold after any calls.
+pub fn new_table(_world: Listed) -> Learned<Int> {
+  claim loses_no_route(result, _world)
+  claim if guesses_low(_world) { is_admissible(result, _world) }
+
+  Learned.new()
+}
+
+pub spec fn reaches_goal(world: Listed, start: Int, route: [Move<Int>]) -> Bool {
+  first = route.first() else return world.is_goal(start)
+  world.moves(start).has(first) and reaches_goal(world, first.to, route[1..])
+}
+
+pub spec fn cost_of(route: [Move<Int>]) -> Int { route.sum(move => move.cost) }
+
+// No estimate of the user's is above the cost of any route to a goal.
+pub spec fn guesses_low(world: Listed) -> Bool {
+  every start: Int {
+    every route: Route {
+      if reaches_goal(world, start, route) { world.estimate(start) <= cost_of(route) }
+    }
+  }
+}
+
+// Nor is any estimate of the table's.
+pub spec fn is_admissible(learned: Learned<Int>, world: Listed) -> Bool {
+  every start: Int {
+    every route: Route {
+      if reaches_goal(world, start, route) {
+        learned.estimate(world, start) is :about(distance) and distance <= cost_of(route)
+      }
+    }
+  }
+}
+
+// No state that has a route to a goal is marked as unreachable.
+pub spec fn loses_no_route(learned: Learned<Int>, world: Listed) -> Bool {
+  every start: Int {
+    every route: Route {
+      if reaches_goal(world, start, route) { learned.estimate(world, start) is :about(_) }
+    }
+  }
+}
+
+proof fn correcting_is_safe(world: Listed, before: Learned<Int>, after: Learned<Int>) {
+  require after.is_correction_of(before, world)
+  claim if is_admissible(before, world) { is_admissible(after, world) }
+  claim if loses_no_route(before, world) { loses_no_route(after, world) }
+
+  if not loses_no_route(before, world) { return }
+  prove every start: Int {
+    every route: Route { allows_route(world, before, after, start, route) }
+  } by {
+    along_route(world, before, after, start, route)
+  }
+}
+
+spec fn allows_route(
+  world: Listed,
+  before: Learned<Int>,
+  after: Learned<Int>,
+  start: Int,
+  route: [Move<Int>],
+) -> Bool {
+  not reaches_goal(world, start, route)
+    or (after.estimate(world, start) is :about(distance)
+      and (distance <= cost_of(route) or not is_admissible(before, world)))
+}
+
+// By induction, from the route's goal back to its start.
+proof fn along_route(
+  world: Listed,
+  before: Learned<Int>,
+  after: Learned<Int>,
+  start: Int,
+  route: [Move<Int>],
+) {
+  require after.is_correction_of(before, world), loses_no_route(before, world)
+  claim allows_route(world, before, after, start, route)
+
+  prove after.corrects(before, world, start)
+
+  if route.first() is some(first) { along_route(world, before, after, first.to, route[1..]) }
 }

@@ -1,7 +1,7 @@
 // A grid with walls, as a World. Copy this file to start a world of your own.
 import movenow { Distance, Move, World }
 
-pub data Cell { x: Int, y: Int }
+pub data Cell { x: Size, y: Size }
 
 // In `rows`, a # is a wall.
 pub data Maze { rows: List<Text>, goal: Cell }
@@ -13,7 +13,7 @@ pub Maze is World {
 
   fn moves(self, cell: Cell) -> List<Move<Cell>> {
     directions.filter_map(((dx, dy)) => {
-      to = Cell { x: cell.x + dx, y: cell.y + dy }
+      to = Cell { x: try Size.of(cell.x + dx), y: try Size.of(cell.y + dy) }
       if @is_open(to) { Move { to, cost: 1 } } else { none }
     })
   }
