@@ -1,6 +1,6 @@
 // Corrects the estimates inside a neighborhood, by Dijkstra's algorithm from its edge inward.
 import ./lookahead { Link, Node, add, are_linked }
-import ./movenow { Distance, Estimate }
+import ./movenow { Distance, Estimate, Limit }
 
 // `best` is none at the neighborhood's edge, and where there's no way out.
 pub data Corrected { estimate: Estimate, best: Choice? = none }
@@ -73,6 +73,22 @@ pub fn correct(nodes: [Node], links: [Link]) -> List<Corrected> {
   corrected
 }
 
+// Follows the best choices from node 0, as far as the neighborhood's edge or the limit.
+pub fn best_links(links: [Link], corrected: [Corrected], limit: Limit) -> List<Link> {
+  claim result.size <= limit and result.is_empty() == (corrected[0].best is none)
+  claim is_best_path(links, corrected, result)
+
+  var path = List<Link>(), at: Size = 0
+  while path.size < limit and corrected[at].best is some(choice) {
+    invariant is_best_path(links, corrected, path) and at == node_before(path, path.size)
+
+    path.push(links[choice.link])
+    at = links[choice.link].to
+  }
+
+  path
+}
+
 fn is_nearer(a: Entry, b: Entry) -> Bool { a.distance < b.distance }
 
 // Of two ways that look equally long, the better one leaves less to guesswork. Otherwise an agent
@@ -134,6 +150,16 @@ pub spec fn is_justified(nodes: [Node], links: [Link], corrected: [Corrected], n
 pub spec fn is_considered(corrected: [Corrected], link: Link) -> Bool {
   :about(rest) = corrected[link.to].estimate else return true
   corrected[link.from].best is some(best) and best.distance <= link.cost + rest
+}
+
+pub spec fn is_best_path(links: [Link], corrected: [Corrected], path: [Link]) -> Bool {
+  every n, link in path { is_chosen(links, corrected, node_before(path, n), link) }
+}
+
+pub spec fn node_before(path: [Link], n: Int) -> Int { path.get(n - 1)?.to else 0 }
+
+pub spec fn is_chosen(links: [Link], corrected: [Corrected], node: Int, link: Link) -> Bool {
+  corrected.get(node)?.best is some(best) and links.get(best.link) == link
 }
 
 spec fn is_current(entry: Entry, corrected: [Corrected], node: Int) -> Bool {

@@ -113,7 +113,9 @@ pub fn Learned.decide(
   proof learning_corrects(world, old self, self, area, corrected)
 
   first = corrected[0].best else return :no_route
-  steps = best_steps(area, corrected, max_steps)
+  path = learning.best_links(area.links, corrected, max_steps)
+  steps = path.map(link => Move<State> { to: area.states.key_at(link.to), cost: link.cost })
+  proof best_links_are_best_moves(world, old self, self, area, corrected, path, steps)
   :go(Plan { steps, target: area.states.key_at(first.target), expanded: area.expanded })
 }
 
@@ -129,19 +131,33 @@ fn Learned.remember(edit self, area: Neighborhood<State>, corrected: [Corrected]
   }
 }
 
-fn best_steps<State: Key + Copy + Owned>(
-  area: Neighborhood<State>,
-  corrected: [Corrected],
-  max_steps: Limit,
-) -> List<Move<State>> {
-  var steps = List<Move<State>>(), at: Size = 0
-  while steps.size < max_steps and corrected[at].best is some(choice) {
-    link = area.links[choice.link]
-    steps.push(Move { to: area.states.key_at(link.to), cost: link.cost })
-    at = link.to
-  }
+// The claims above are written in terms of these definitions.
 
-  steps
+pub spec fn Learned.are_best_moves(
+  self,
+  world: any World of State,
+  start: State,
+  steps: [Move<State>],
+) -> Bool {
+  every n, step in steps {
+    @is_best_move(world, if n == 0 { start } else { steps[n - 1].to }, step)
+  }
+}
+
+// The move is legal, the estimate drops by at least its cost, and no other move looks better.
+pub spec fn Learned.is_best_move(
+  self,
+  world: any World of State,
+  from: State,
+  move: Move<State>,
+) -> Bool {
+  :about(whole) = @estimate(world, from) else return false
+  :about(rest) = @estimate(world, move.to) else return false
+  world.moves(from).has(move) and move.cost + rest <= whole and every other in world.moves(from) {
+    if @estimate(world, other.to) is :about(other_rest) {
+      move.cost + rest <= other.cost + other_rest
+    }
+  }
 }
 
 // No estimate has fallen, and none has risen past any move's cost plus the estimate where it ends.
