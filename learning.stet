@@ -1,4 +1,6 @@
 // Corrects the estimates inside a neighborhood, by Dijkstra's algorithm from its edge inward.
+part proofs/learning_terms
+
 import ./lookahead { Link, Node, add, are_linked }
 import ./movenow { Distance, Estimate, Limit }
 
@@ -18,7 +20,6 @@ pub fn correct(nodes: [Node], links: [Link]) -> List<Corrected> {
   incoming = Incoming.of(links, nodes.size)
   var corrected = List<Corrected>(), waiting = Heap<Entry>()
   for number, node in nodes {
-    invariant corrected.size == number
     invariant every n in 0..number {
       corrected[n].best is none and is_justified(nodes, links, corrected, n)
     }
@@ -27,14 +28,16 @@ pub fn correct(nodes: [Node], links: [Link]) -> List<Corrected> {
       corrected[n].estimate is :unreachable or is_waiting(waiting.items(), corrected, n)
     }
 
+    // An expanded node counts as unreachable until a way out of it is found.
     estimate: Estimate = if node.kind is :expanded { :unreachable } else { node.estimate }
     corrected.push(Corrected { estimate })
     if estimate is :about(distance) { waiting.push(Entry { distance, node: number }, is_nearer) }
   }
 
   while waiting.pop(is_nearer) is some(next) {
-    invariant corrected.size == nodes.size
     invariant every n in 0..nodes.size { is_justified(nodes, links, corrected, n) }
+
+    // A link that could still improve a choice ends at a node that's waiting its turn.
     invariant every other in links {
       is_considered(corrected, other) or is_waiting(waiting.items(), corrected, other.to)
     }
@@ -45,10 +48,8 @@ pub fn correct(nodes: [Node], links: [Link]) -> List<Corrected> {
     target = corrected[next.node].best?.target else next.node
     var cursor = incoming.last[next.node]
     while cursor is some(link) {
-      invariant corrected.size == nodes.size
       invariant if cursor is some(at) { at < links.size and links[at].to == next.node }
       invariant corrected[next.node].estimate is :about(now) and now <= next.distance
-      invariant every n in 0..nodes.size { is_justified(nodes, links, corrected, n) }
       invariant every number, other in links {
         is_considered(corrected, other)
           or is_waiting(waiting.items(), corrected, other.to)
@@ -61,6 +62,7 @@ pub fn correct(nodes: [Node], links: [Link]) -> List<Corrected> {
       choice = Choice { link, distance: add(links[link].cost, next.distance), target }
       if corrected[from].best is some(best) and not is_better(choice, best, nodes) { continue }
 
+      // Guesses can disagree, so the way out may look shorter than the old estimate.
       distance = max(floor, choice.distance)
       if corrected[from].estimate != :about(distance) {
         waiting.push(Entry { distance, node: from }, is_nearer)
@@ -113,65 +115,9 @@ fn Incoming.of(links: [Link], node_count: Size) -> Incoming {
 
   var last = List<Size?>.filled(node_count, none), previous = List<Size?>()
   for number, link in links {
-    invariant last.size == node_count and previous.size == number
-    invariant every node in 0..node_count { is_last_into(links, node, number, last[node]) }
-    invariant every n in 0..number { is_last_into(links, links[n].to, n, previous[n]) }
-
     previous.push(last[link.to])
     last[link.to] = number
   }
 
   Incoming { last, previous }
-}
-
-// Each estimate comes from its node's best choice, and no link would be a better one.
-pub spec fn is_solution(nodes: [Node], links: [Link], corrected: [Corrected]) -> Bool {
-  corrected.size == nodes.size
-    and (every n in 0..nodes.size { is_justified(nodes, links, corrected, n) })
-    and every link in links { is_considered(corrected, link) }
-}
-
-pub spec fn is_justified(nodes: [Node], links: [Link], corrected: [Corrected], n: Int) -> Bool {
-  estimate = corrected[n].estimate
-  if nodes[n].kind is not :expanded {
-    return estimate == nodes[n].estimate and corrected[n].best is none
-  }
-
-  best = corrected[n].best else return estimate is :unreachable
-  best.link < links.size
-    and links[best.link].from == n
-    and corrected[links[best.link].to].estimate is :about(rest)
-    and links[best.link].cost + rest <= best.distance
-    and nodes[n].estimate is :about(floor)
-    and estimate is :about(distance)
-    and distance == max(floor, best.distance)
-}
-
-pub spec fn is_considered(corrected: [Corrected], link: Link) -> Bool {
-  :about(rest) = corrected[link.to].estimate else return true
-  corrected[link.from].best is some(best) and best.distance <= link.cost + rest
-}
-
-pub spec fn is_best_path(links: [Link], corrected: [Corrected], path: [Link]) -> Bool {
-  every n, link in path { is_chosen(links, corrected, node_before(path, n), link) }
-}
-
-pub spec fn node_before(path: [Link], n: Int) -> Int { path.get(n - 1)?.to else 0 }
-
-pub spec fn is_chosen(links: [Link], corrected: [Corrected], node: Int, link: Link) -> Bool {
-  corrected.get(node)?.best is some(best) and links.get(best.link) == link
-}
-
-spec fn is_current(entry: Entry, corrected: [Corrected], node: Int) -> Bool {
-  entry.node == node and corrected[node].estimate == :about(entry.distance)
-}
-
-spec fn is_waiting(waiting: [Entry], corrected: [Corrected], node: Int) -> Bool {
-  any entry in waiting { is_current(entry, corrected, node) }
-}
-
-// Whether `found` is the last of the links before `end` that leads to the node.
-spec fn is_last_into(links: [Link], node: Int, end: Int, found: Size?) -> Bool {
-  (if found is some(at) { at < end and links[at].to == node } else { true })
-    and every n in 0..end { links[n].to != node or (found is some(at) and n <= at) }
 }

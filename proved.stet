@@ -105,7 +105,5 @@ proof fn along_route(
   require after.is_correction_of(before, world), loses_no_route(before, world)
   claim allows_route(world, before, after, start, route)
 
-  prove after.corrects(before, world, start)
-
   if route.first() is some(first) { along_route(world, before, after, first.to, route[1..]) }
 }

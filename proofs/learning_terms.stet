@@ -1,0 +1,54 @@
+// The terms that learning.stet's claims and invariants are written in.
+part of learning
+
+// Each estimate comes from its node's best choice, and no link would be a better one.
+pub spec fn is_solution(nodes: [Node], links: [Link], corrected: [Corrected]) -> Bool {
+  corrected.size == nodes.size
+    and (every n in 0..nodes.size { is_justified(nodes, links, corrected, n) })
+    and every link in links { is_considered(corrected, link) }
+}
+
+pub spec fn is_justified(nodes: [Node], links: [Link], corrected: [Corrected], n: Int) -> Bool {
+  estimate = corrected[n].estimate
+  if nodes[n].kind is not :expanded {
+    return estimate == nodes[n].estimate and corrected[n].best is none
+  }
+
+  best = corrected[n].best else return estimate is :unreachable
+  best.link < links.size
+    and links[best.link].from == n
+    and corrected[links[best.link].to].estimate is :about(rest)
+    and links[best.link].cost + rest <= best.distance
+    and nodes[n].estimate is :about(floor)
+    and estimate is :about(distance)
+    and distance == max(floor, best.distance)
+}
+
+pub spec fn is_considered(corrected: [Corrected], link: Link) -> Bool {
+  :about(rest) = corrected[link.to].estimate else return true
+  corrected[link.from].best is some(best) and best.distance <= link.cost + rest
+}
+
+pub spec fn is_best_path(links: [Link], corrected: [Corrected], path: [Link]) -> Bool {
+  every n, link in path { is_chosen(links, corrected, node_before(path, n), link) }
+}
+
+pub spec fn node_before(path: [Link], n: Int) -> Int { path.get(n - 1)?.to else 0 }
+
+pub spec fn is_chosen(links: [Link], corrected: [Corrected], node: Int, link: Link) -> Bool {
+  corrected.get(node)?.best is some(best) and links.get(best.link) == link
+}
+
+spec fn is_current(entry: Entry, corrected: [Corrected], node: Int) -> Bool {
+  entry.node == node and corrected[node].estimate == :about(entry.distance)
+}
+
+spec fn is_waiting(waiting: [Entry], corrected: [Corrected], node: Int) -> Bool {
+  any entry in waiting { is_current(entry, corrected, node) }
+}
+
+// Whether `found` is the last of the links before `end` that leads to the node.
+spec fn is_last_into(links: [Link], node: Int, end: Int, found: Size?) -> Bool {
+  (if found is some(at) { at < end and links[at].to == node } else { true })
+    and every n in 0..end { links[n].to != node or (found is some(at) and n <= at) }
+}
