@@ -21,3 +21,13 @@
 6. The agent is never told that there's no route when there is one.
 7. The agent works its way out of dead ends: in a finite world where a goal can always still be
    reached, it arrives, however poor the estimates and however small the allowance.
+
+## Other rules
+- A goal's estimate is 0, whatever the user's function says, and a goal is never expanded.
+- The lookahead stops early when a goal is the next state that it would expand.
+- Between moves that look equally good, one that leads toward a goal wins, then one whose target has
+  the lower estimate, and then the one that the world listed first.
+- A plan stops at the frontier, even if `max_steps` would allow more.
+- A state that's found to have no route is remembered as unreachable, and never expanded again.
+- A table is saved as a list of (state, distance) pairs, with none for unreachable. One that repeats
+  a state or has a negative distance is refused. Nothing checks that it was learned in this world.

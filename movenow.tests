@@ -112,3 +112,13 @@ test "a saved table with a negative distance or a repeated state is refused" {
   text = each(`[[0,-1]]`, `[[0,2],[0,1]]`)
   expect json.try_decode<Learned<Int>>(text) is none
 }
+
+test "a table is still good after a road closes" {
+  detour: List<(Int, Int, Cost)> = [(0, 1, 1), (0, 2, 3), (2, 3, 3)]
+  var learned = Learned<Int>.new()
+  expect stops(learned.decide(two_way(detour + [(1, 3, 1)], goals: [3]), 0, 9)) == [1]
+
+  closed = two_way(detour, goals: [3])
+  expect stops(learned.decide(closed, 1, 9, 9)) == [0, 2, 3]
+  expect learned.estimate(closed, 1) == :about(7)
+}

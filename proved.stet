@@ -30,6 +30,11 @@ pub fn new_table(_world: Listed) -> Learned<Int> {
   claim loses_no_route(result, _world)
   claim if guesses_low(_world) { is_admissible(result, _world) }
 
+  // Estimates start from the user's own.
+  claim every state: Int {
+    _world.is_goal(state) or result.estimate(_world, state) == :about(_world.estimate(state))
+  }
+
   Learned.new()
 }
 
