@@ -105,15 +105,21 @@ pub fn Learned.decide(
     (result is :no_route) == (@estimate(world, here) is :unreachable)
   }
 
+  claim if succeeds and result is :go(plan) {
+    1 <= plan.steps.size <= max_steps and @are_best_moves(world, here, plan.steps)
+  }
+
   if world.is_goal(here) { return :at_goal }
   area = lookahead.explore(world, self, here, allowance)
   corrected = learning.correct(area.nodes, area.links)
   @remember(area, corrected)
+  proof agrees_after_learning(world, old self, self, area, corrected)
   proof learning_corrects(world, old self, self, area, corrected)
 
   first = corrected[0].best else return :no_route
   path = learning.best_links(area.links, corrected, max_steps)
   steps = path.map(link => Move<State> { to: area.states.key_at(link.to), cost: link.cost })
+  proof best_links_are_best_moves(world, old self, self, area, corrected, path, steps)
   :go(Plan { steps, target: area.states.key_at(first.target), expanded: area.expanded })
 }
 

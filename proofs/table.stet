@@ -31,6 +31,18 @@ spec fn Learned.agrees_with(
   }
 }
 
+proof fn agrees_after_learning<State: Key + Copy + Owned>(
+  world: any World of State,
+  before: Learned<State>,
+  after: Learned<State>,
+  area: Neighborhood<State>,
+  corrected: [Corrected],
+) {
+  require area.mirrors(world, before), learning.is_solution(area.nodes, area.links, corrected)
+  require is_stored(before, after, area, corrected, area.nodes.size)
+  claim after.agrees_with(world, area, corrected)
+}
+
 proof fn learning_corrects<State: Key + Copy + Owned>(
   world: any World of State,
   before: Learned<State>,
@@ -42,4 +54,47 @@ proof fn learning_corrects<State: Key + Copy + Owned>(
   require is_stored(before, after, area, corrected, area.nodes.size)
   require after.agrees_with(world, area, corrected)
   claim after.is_correction_of(before, world)
+}
+
+proof fn best_link_is_best_move<State: Key + Copy + Owned>(
+  world: any World of State,
+  before: Learned<State>,
+  after: Learned<State>,
+  area: Neighborhood<State>,
+  corrected: [Corrected],
+  node: Int,
+  link: lookahead.Link,
+  move: Move<State>,
+) {
+  require area.mirrors(world, before), learning.is_solution(area.nodes, area.links, corrected)
+  require after.agrees_with(world, area, corrected),
+    learning.is_chosen(area.links, corrected, node, link)
+  require move.to == area.states.key_at(link.to), move.cost == link.cost
+  claim after.is_best_move(world, area.states.key_at(node), move)
+}
+
+proof fn best_links_are_best_moves<State: Key + Copy + Owned>(
+  world: any World of State,
+  before: Learned<State>,
+  after: Learned<State>,
+  area: Neighborhood<State>,
+  corrected: [Corrected],
+  path: [lookahead.Link],
+  steps: [Move<State>],
+) {
+  require area.mirrors(world, before), learning.is_solution(area.nodes, area.links, corrected)
+  require after.agrees_with(world, area, corrected), area.states.size > 0
+  require learning.is_best_path(area.links, corrected, path), steps.size == path.size
+  require every n, link in path {
+    steps[n].to == area.states.key_at(link.to) and steps[n].cost == link.cost
+  }
+
+  claim after.are_best_moves(world, area.states.key_at(0), steps)
+
+  prove every n, step in steps {
+    after.is_best_move(world, area.states.key_at(learning.node_before(path, n)), step)
+  } by {
+    node = learning.node_before(path, n)
+    best_link_is_best_move(world, before, after, area, corrected, node, path[n], step)
+  }
 }
