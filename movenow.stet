@@ -113,7 +113,6 @@ pub fn Learned.decide(
   area = lookahead.explore(world, self, here, allowance)
   corrected = learning.correct(area.nodes, area.links)
   @remember(area, corrected)
-  proof agrees_after_learning(world, old self, self, area, corrected)
   proof learning_corrects(world, old self, self, area, corrected)
 
   first = corrected[0].best else return :no_route

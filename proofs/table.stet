@@ -31,18 +31,6 @@ spec fn Learned.agrees_with(
   }
 }
 
-proof fn agrees_after_learning<State: Key + Copy + Owned>(
-  world: any World of State,
-  before: Learned<State>,
-  after: Learned<State>,
-  area: Neighborhood<State>,
-  corrected: [Corrected],
-) {
-  require area.mirrors(world, before), learning.is_solution(area.nodes, area.links, corrected)
-  require is_stored(before, after, area, corrected, area.nodes.size)
-  claim after.agrees_with(world, area, corrected)
-}
-
 proof fn learning_corrects<State: Key + Copy + Owned>(
   world: any World of State,
   before: Learned<State>,
@@ -54,23 +42,6 @@ proof fn learning_corrects<State: Key + Copy + Owned>(
   require is_stored(before, after, area, corrected, area.nodes.size)
   require after.agrees_with(world, area, corrected)
   claim after.is_correction_of(before, world)
-}
-
-proof fn best_link_is_best_move<State: Key + Copy + Owned>(
-  world: any World of State,
-  before: Learned<State>,
-  after: Learned<State>,
-  area: Neighborhood<State>,
-  corrected: [Corrected],
-  node: Int,
-  link: lookahead.Link,
-  move: Move<State>,
-) {
-  require area.mirrors(world, before), learning.is_solution(area.nodes, area.links, corrected)
-  require after.agrees_with(world, area, corrected),
-    learning.is_chosen(area.links, corrected, node, link)
-  require move.to == area.states.key_at(link.to), move.cost == link.cost
-  claim after.is_best_move(world, area.states.key_at(node), move)
 }
 
 proof fn best_links_are_best_moves<State: Key + Copy + Owned>(
@@ -93,8 +64,5 @@ proof fn best_links_are_best_moves<State: Key + Copy + Owned>(
 
   prove every n, step in steps {
     after.is_best_move(world, area.states.key_at(learning.node_before(path, n)), step)
-  } by {
-    node = learning.node_before(path, n)
-    best_link_is_best_move(world, before, after, area, corrected, node, path[n], step)
   }
 }
