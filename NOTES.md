@@ -24,6 +24,9 @@
 
 ## Other rules
 - A goal's estimate is 0, whatever the user's function says, and a goal is never expanded.
+- The lookahead expands next the state with the least cost so far plus estimate. A tie goes to the
+  one that's further along, and then to the one that was found first. A state is expanded only once,
+  so a cheaper way to it that turns up later doesn't move up the states beyond it.
 - The lookahead stops early when a goal is the next state that it would expand.
 - Between moves that look equally good, one that leads toward a goal wins, then one whose target has
   the lower estimate, and then the one that the world listed first.

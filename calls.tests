@@ -2,10 +2,8 @@
 import random
 import ./movenow { Decision, Distance, Learned, Move, World }
 import ./listed { Listed }
+import ./model { endless, least_onward }
 import ./samples { Guesses, sample }
-
-// Stands for "unreachable" in the model. It's far beyond any distance in a sample.
-const endless = 1_000_000
 
 port Watch {
   expanded(state: Int)
@@ -75,12 +73,6 @@ fn estimates(learned: Learned<Int>, world: Listed, size: Size) -> List<Int> {
   })
 }
 
-fn least_onward(world: Listed, values: [Int], state: Int) -> Int {
-  var least = endless
-  for move in world.moves(state) { least = min(least, move.cost + values[move.to]) }
-  least
-}
-
 // The cheapest cost to each state, moving only out of the states that the call expanded.
 fn Call.costs_from(self, start: Int) -> List<Int> {
   var costs = List.filled(@truth.size, endless)
@@ -105,19 +97,16 @@ test "no call expands more than its allowance, or a state twice, or a goal" (see
   }
 }
 
+test "the most promising state is always the next to be expanded" (seed: u32) {
+  for call in calls(seed, each(Guesses.all)) {
+    expect call.inside == model.expansions(call.world, call.before, call.here, call.allowance)
+  }
+}
+
 test "estimates never fall, and are corrected just as the model says" (seed: u32) {
   for call in calls(seed, each(Guesses.all)) {
     for state, estimate in call.after { expect estimate >= call.before[state] }
-
-    var model = copy call.before
-    for state in call.inside { model[state] = endless }
-    for _ in call.inside {
-      for state in call.inside {
-        model[state] = max(call.before[state], least_onward(call.world, model, state))
-      }
-    }
-
-    expect call.after == model
+    expect call.after == model.corrected(call.world, call.before, call.inside)
   }
 }
 

@@ -1,0 +1,46 @@
+// A slow, plain model of one call, written from NOTES.md. Nothing here calls the package's code.
+// States are numbered from 0, and a list of estimates has one for each state.
+import ./listed { Listed }
+
+// Stands for "unreachable". It's far beyond any distance in a sample.
+pub const endless = 1_000_000
+
+// The states that a call should expand, in order.
+pub fn expansions(world: Listed, estimates: [Int], here: Int, allowance: Int) -> List<Int> {
+  var found: List<Int> = [here], inside = List<Int>()
+  var traveled = List.filled(estimates.size, endless)
+  traveled[here] = 0
+  while inside.size < allowance {
+    waiting = found.filter(state => not inside.has(state) and estimates[state] < endless)
+    next =
+      waiting.min_by(state => (traveled[state] + estimates[state], -traveled[state])) else break
+    if world.is_goal(next) { break }
+
+    inside.push(next)
+    for move in world.moves(next) {
+      found.push_unique(move.to)
+      traveled[move.to] = min(traveled[move.to], traveled[next] + move.cost)
+    }
+  }
+
+  inside
+}
+
+// The estimates after a call that expanded the states `inside`.
+pub fn corrected(world: Listed, before: [Int], inside: [Int]) -> List<Int> {
+  var after = copy before
+  for state in inside { after[state] = endless }
+  for _ in inside {
+    for state in inside {
+      after[state] = max(before[state], least_onward(world, after, state))
+    }
+  }
+
+  after
+}
+
+pub fn least_onward(world: Listed, values: [Int], state: Int) -> Int {
+  var least = endless
+  for move in world.moves(state) { least = min(least, move.cost + values[move.to]) }
+  least
+}
