@@ -88,6 +88,31 @@ fn Call.costs_from(self, start: Int) -> List<Int> {
   costs
 }
 
+// A route from where a call began. `looks` is the most that any state on it made it seem to cost:
+// the cost to get there, plus its estimate before the call.
+type Route { moves: List<Move<Int>> = [], end: Int, cost: Int = 0, looks: Int }
+
+// Every route to the frontier that visits no state twice, and looks no worse than the limit.
+fn Call.ways_out(self, limit: Int) -> List<Route> {
+  var open: List<Route> = [Route { end: @here, looks: @before[@here] }], found = List<Route>()
+  while open.pop() is some(route) {
+    if route.looks > limit { continue }
+    if not @inside.has(route.end) {
+      found.push(route)
+      continue
+    }
+
+    for move in @world.moves(route.end) {
+      if move.to == @here or route.moves.any(earlier => earlier.to == move.to) { continue }
+      cost = route.cost + move.cost
+      looks = max(route.looks, cost + @before[move.to])
+      open.push(Route { moves: route.moves + [move], end: move.to, cost, looks })
+    }
+  }
+
+  found
+}
+
 test "no call expands more than its allowance, or a state twice, or a goal" (seed: u32) {
   for call in calls(seed, each(Guesses.all)) {
     expect call.inside.size <= call.allowance
@@ -137,6 +162,26 @@ test "each step is legal, has no better rival, and can lead on to the target" (s
     expect not call.inside.has(plan.target) and call.costs_from(at)[plan.target] < endless
     expect plan.steps.size <= call.max_steps
     expect plan.steps.size == call.max_steps or at == plan.target
+  }
+}
+
+test "whatever the guesses, the steps begin a best-looking way out, to the target" (seed: u32) {
+  for call in calls(seed, each(Guesses.all)) {
+    :go(plan) = call.decision else continue
+    best = call.ways_out(call.after[call.here])
+    expect best.all(route => route.looks == call.after[call.here])
+    expect best.any(route => {
+      route.end == plan.target and route.moves.first_items(call.max_steps) == plan.steps
+    })
+  }
+}
+
+test "the steps and the target are the model's, even when moves tie" (seed: u32) {
+  for call in calls(seed, each(Guesses.all)) {
+    :go(plan) = call.decision else continue
+    route = model.route(call.world, call.after, call.inside, call.here)
+    expect plan.steps == route.first_items(call.max_steps)
+    expect route.last()?.to == plan.target
   }
 }
 

@@ -1,6 +1,7 @@
 // A slow, plain model of one call, written from NOTES.md. Nothing here calls the package's code.
 // States are numbered from 0, and a list of estimates has one for each state.
 import ./listed { Listed }
+import ./movenow { Move }
 
 // Stands for "unreachable". It's far beyond any distance in a sample.
 pub const endless = 1_000_000
@@ -43,4 +44,17 @@ pub fn least_onward(world: Listed, values: [Int], state: Int) -> Int {
   var least = endless
   for move in world.moves(state) { least = min(least, move.cost + values[move.to]) }
   least
+}
+
+// The moves from a state to its target, given the corrected estimates. Of moves that tie in every
+// way, `min_by` takes the first.
+pub fn route(world: Listed, after: [Int], inside: [Int], from: Int) -> List<Move<Int>> {
+  if not inside.has(from) { return [] }
+  least = least_onward(world, after, from)
+  best = world.moves(from).filter(move => move.cost + after[move.to] == least)
+  routes = best.map(move => List.filled(1, move) + route(world, after, inside, move.to))
+  routes.min_by(moves => {
+    target = moves[moves.size - 1].to
+    (not world.is_goal(target), after[target])
+  }) else panic("a state that has an estimate has a way out")
 }
