@@ -14,6 +14,17 @@ pub fn decide(
 ) -> Decision<Int> {
   // This counts in the world itself, so no expansion can go round it.
   claim Listed.moves.calls.size <= allowance
+  claim if fails { identical(learned, old learned) }
+  claim if succeeds { (result is :at_goal) == world.is_goal(here) }
+  claim if succeeds and result is :go(plan) {
+    1 <= plan.steps.size <= max_steps and learned.are_best_moves(world, here, plan.steps)
+  }
+
+  // No estimate falls.
+  claim every state: Int {
+    (old learned).estimate(world, state).is_at_most(learned.estimate(world, state))
+  }
+
   claim if is_admissible(old learned, world) { is_admissible(learned, world) }
   claim if loses_no_route(old learned, world) { loses_no_route(learned, world) }
   claim if loses_no_route(old learned, world) and succeeds and result is :no_route {
