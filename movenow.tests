@@ -122,3 +122,17 @@ test "a table is still good after a road closes" {
   expect stops(learned.decide(closed, 1, 9, 9)) == [0, 2, 3]
   expect learned.estimate(closed, 1) == :about(7)
 }
+
+test "a table is still good after a road gets dearer" {
+  others: List<(Int, Int, Cost)> = [(0, 1, 1), (0, 2, 3), (2, 3, 3)]
+  var learned = Learned<Int>.new()
+  expect stops(learned.decide(two_way(others + [(1, 3, 1)], goals: [3]), 0, 9, 9)) == [1, 3]
+
+  dearer = two_way(others + [(1, 3, 4)], goals: [3])
+  expect stops(learned.decide(dearer, 0, 9, 9)) == [1, 3]
+  expect learned.estimate(dearer, 0) == :about(5)
+
+  too_dear = two_way(others + [(1, 3, 6)], goals: [3])
+  expect stops(learned.decide(too_dear, 0, 9, 9)) == [2, 3]
+  expect learned.estimate(too_dear, 0) == :about(6)
+}

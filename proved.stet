@@ -1,5 +1,7 @@
 // Generic code is proved for the types that it's given, so this gives it a world that can be any
 // finite graph.
+part proofs/routes
+
 import ./listed { Listed }
 import ./movenow { Decision, Learned, Limit, Move }
 
@@ -49,6 +51,30 @@ pub fn new_table(_world: Listed) -> Learned<Int> {
   Learned.new()
 }
 
+// They still hold if moves vanish or get dearer between calls.
+pub proof fn table_outlasts_harder_moves(learned: Learned<Int>, earlier: Listed, later: Listed) {
+  require is_no_easier(later, earlier)
+  claim if is_admissible(learned, earlier) { is_admissible(learned, later) }
+  claim if loses_no_route(learned, earlier) { loses_no_route(learned, later) }
+
+  prove every start: Int {
+    every route: Route { allows_later_route(learned, earlier, later, start, route) }
+  } by {
+    along_later_route(learned, earlier, later, start, route)
+  }
+}
+
+// The goals and the guesses are the same, and each move could be made before, for no more.
+pub spec fn is_no_easier(later: Listed, earlier: Listed) -> Bool {
+  every state: Int {
+    later.is_goal(state) == earlier.is_goal(state)
+      and later.estimate(state) == earlier.estimate(state)
+      and every move in later.moves(state) {
+        any was in earlier.moves(state) { was.to == move.to and was.cost <= move.cost }
+      }
+  }
+}
+
 pub spec fn reaches_goal(world: Listed, start: Int, route: [Move<Int>]) -> Bool {
   first = route.first() else return world.is_goal(start)
   world.moves(start).has(first) and reaches_goal(world, first.to, route[1..])
@@ -83,43 +109,4 @@ pub spec fn loses_no_route(learned: Learned<Int>, world: Listed) -> Bool {
       if reaches_goal(world, start, route) { learned.estimate(world, start) is :about(_) }
     }
   }
-}
-
-proof fn correcting_is_safe(world: Listed, before: Learned<Int>, after: Learned<Int>) {
-  require after.is_correction_of(before, world)
-  claim if is_admissible(before, world) { is_admissible(after, world) }
-  claim if loses_no_route(before, world) { loses_no_route(after, world) }
-
-  if not loses_no_route(before, world) { return }
-  prove every start: Int {
-    every route: Route { allows_route(world, before, after, start, route) }
-  } by {
-    along_route(world, before, after, start, route)
-  }
-}
-
-spec fn allows_route(
-  world: Listed,
-  before: Learned<Int>,
-  after: Learned<Int>,
-  start: Int,
-  route: [Move<Int>],
-) -> Bool {
-  not reaches_goal(world, start, route)
-    or (after.estimate(world, start) is :about(distance)
-      and (distance <= cost_of(route) or not is_admissible(before, world)))
-}
-
-// By induction, from the route's goal back to its start.
-proof fn along_route(
-  world: Listed,
-  before: Learned<Int>,
-  after: Learned<Int>,
-  start: Int,
-  route: [Move<Int>],
-) {
-  require after.is_correction_of(before, world), loses_no_route(before, world)
-  claim allows_route(world, before, after, start, route)
-
-  if route.first() is some(first) { along_route(world, before, after, first.to, route[1..]) }
 }

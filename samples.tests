@@ -36,6 +36,20 @@ pub fn sample(edit rng: random.Rng, guesses: Guesses, is_safe: Bool) -> Sample {
   Sample { world: one_way(roads, goals, guessed), truth }
 }
 
+// The same goals and guesses, but a fifth of the moves have gone, and most of the rest cost more.
+pub fn Sample.made_harder(self, edit rng: random.Rng) -> Sample {
+  var roads = List<(Int, Int, Cost)>()
+  for from, moves in @world.exits {
+    for move in moves {
+      if rng.below(5) > 0 { roads.push((from, move.to, move.cost + rng.below(3))) }
+    }
+  }
+
+  goals = @world.goals.keys()
+  world = one_way(roads, goals, @world.guesses.values())
+  Sample { world, truth: distances(@truth.size, roads, goals) }
+}
+
 fn distances(size: Size, roads: [(Int, Int, Cost)], goals: [Int]) -> List<Int?> {
   var known = List<Int?>.filled_by(size, state => if goals.has(state) { 0 } else { none })
   for _ in 0..size {

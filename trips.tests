@@ -21,6 +21,20 @@ fn trip(edit learned: Learned<Int>, world: Listed, allowance: Limit, max_steps: 
   panic("the agent is going round in circles")
 }
 
+// Repeats a trip until it teaches nothing, and returns what the last one cost.
+fn settled_trip(
+  edit learned: Learned<Int>,
+  world: Listed,
+  allowance: Limit,
+  max_steps: Limit,
+) -> Int {
+  loop {
+    before = learned
+    cost = trip(edit learned, world, allowance, max_steps)
+    if learned == before { return cost }
+  }
+}
+
 test "every trip arrives, and with low guesses they settle on a shortest route" (seed: u32) {
   guesses = each(Guesses.all)
   var rng = random.new(seed)
@@ -28,13 +42,28 @@ test "every trip arrives, and with low guesses they settle on a shortest route" 
     drawn = sample(edit rng, guesses, is_safe: true)
     (allowance, max_steps) = (1 + rng.below(6), 1 + rng.below(4))
     var learned = Learned<Int>.new()
-    loop {
-      before = learned
-      cost = trip(edit learned, drawn.world, allowance, max_steps)
-      if learned == before {
-        expect guesses is :wild or drawn.truth[0] == cost
-        break
+    cost = settled_trip(edit learned, drawn.world, allowance, max_steps)
+    expect guesses is :wild or drawn.truth[0] == cost
+  }
+}
+
+test "as moves vanish and get dearer, one table stays low and settles again" (seed: u32) {
+  guesses = each(Guesses.consistent, Guesses.low)
+  var rng = random.new(seed)
+  for _ in 0..10 {
+    var drawn = sample(edit rng, guesses, is_safe: true), learned = Learned<Int>.new()
+    for _ in 0..4 {
+      cost = settled_trip(edit learned, drawn.world, 1 + rng.below(6), 1 + rng.below(4))
+      expect drawn.truth[0] == cost
+
+      drawn = drawn.made_harder(edit rng)
+      for state, truth in drawn.truth {
+        shortest = truth else continue
+        expect learned.estimate(drawn.world, state) is :about(distance) and distance <= shortest
       }
+
+      // Arrival isn't promised once there's a trap.
+      if drawn.truth.has(none) { break }
     }
   }
 }

@@ -1,0 +1,85 @@
+// The lemmas behind proved.stet's claims about routes to a goal.
+part of proved
+
+proof fn correcting_is_safe(world: Listed, before: Learned<Int>, after: Learned<Int>) {
+  require after.is_correction_of(before, world)
+  claim if is_admissible(before, world) { is_admissible(after, world) }
+  claim if loses_no_route(before, world) { loses_no_route(after, world) }
+
+  if not loses_no_route(before, world) { return }
+  prove every start: Int {
+    every route: Route { allows_route(world, before, after, start, route) }
+  } by {
+    along_route(world, before, after, start, route)
+  }
+}
+
+spec fn allows_route(
+  world: Listed,
+  before: Learned<Int>,
+  after: Learned<Int>,
+  start: Int,
+  route: [Move<Int>],
+) -> Bool {
+  not reaches_goal(world, start, route)
+    or (after.estimate(world, start) is :about(distance)
+      and (distance <= cost_of(route) or not is_admissible(before, world)))
+}
+
+// By induction, from the route's goal back to its start.
+proof fn along_route(
+  world: Listed,
+  before: Learned<Int>,
+  after: Learned<Int>,
+  start: Int,
+  route: [Move<Int>],
+) {
+  require after.is_correction_of(before, world), loses_no_route(before, world)
+  claim allows_route(world, before, after, start, route)
+
+  if route.first() is some(first) { along_route(world, before, after, first.to, route[1..]) }
+}
+
+spec fn allows_later_route(
+  learned: Learned<Int>,
+  earlier: Listed,
+  later: Listed,
+  start: Int,
+  route: [Move<Int>],
+) -> Bool {
+  not reaches_goal(later, start, route)
+    or not loses_no_route(learned, earlier)
+    or (learned.estimate(later, start) is :about(distance)
+      and (distance <= cost_of(route) or not is_admissible(learned, earlier)))
+}
+
+proof fn along_later_route(
+  learned: Learned<Int>,
+  earlier: Listed,
+  later: Listed,
+  start: Int,
+  route: Route,
+) {
+  require is_no_easier(later, earlier), route.size <= 1 << 48
+  claim allows_later_route(learned, earlier, later, start, route)
+
+  if not reaches_goal(later, start, route) { return }
+  was_open_before(earlier, later, start, route)
+}
+
+// The same stops, by the earlier world's moves.
+spec fn as_before(earlier: Listed, start: Int, route: [Move<Int>]) -> [Move<Int>] {
+  claim result.size == route.size
+
+  first = route.first() else return []
+  was = earlier.moves(start).first_where(move => move.to == first.to and move.cost <= first.cost)
+  [was else first] + as_before(earlier, first.to, route[1..])
+}
+
+proof fn was_open_before(earlier: Listed, later: Listed, start: Int, route: [Move<Int>]) {
+  require is_no_easier(later, earlier), reaches_goal(later, start, route)
+  claim reaches_goal(earlier, start, as_before(earlier, start, route))
+  claim cost_of(as_before(earlier, start, route)) <= cost_of(route)
+
+  if route.first() is some(first) { was_open_before(earlier, later, first.to, route[1..]) }
+}
