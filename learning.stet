@@ -15,11 +15,13 @@ type Entry { distance: Distance, node: Size }
 // Raises each expanded node's estimate to the least cost plus corrected estimate of its links.
 pub fn correct(nodes: [Node], links: [Link]) -> List<Corrected> {
   require are_linked(nodes, links)
+  claim terminates
   claim if succeeds { is_solution(nodes, links, result) }
 
   incoming = Incoming.of(links, nodes.size)
   var corrected = List<Corrected>(), waiting = Heap<Entry>()
   for number, node in nodes {
+    invariant is_heap(waiting.items(), is_nearer)
     invariant every n in 0..number {
       corrected[n].best is none and is_justified(nodes, links, corrected, n)
     }
@@ -34,7 +36,11 @@ pub fn correct(nodes: [Node], links: [Link]) -> List<Corrected> {
     if estimate is :about(distance) { waiting.push(Entry { distance, node: number }, is_nearer) }
   }
 
+  // The distance that the search has reached. Costs are positive, so each new entry is beyond it.
+  spec var reached = 0
   while waiting.pop(is_nearer) is some(next) {
+    decreases (Int.max_value() - reached, count_at(waiting.items(), reached))
+    invariant is_in_order(waiting.items(), reached)
     invariant every n in 0..nodes.size { is_justified(nodes, links, corrected, n) }
 
     // A link that could still improve a choice ends at a node that's waiting its turn.
@@ -42,12 +48,17 @@ pub fn correct(nodes: [Node], links: [Link]) -> List<Corrected> {
       is_considered(corrected, other) or is_waiting(waiting.items(), corrected, other.to)
     }
 
+    spec reached = next.distance
+
     // An entry is left behind when a shorter way is found.
     if corrected[next.node].estimate != :about(next.distance) { continue }
 
     target = corrected[next.node].best?.target else next.node
     var cursor = incoming.last[next.node]
+    spec tied = count_at(waiting.items(), reached)
     while cursor is some(link) {
+      decreases if cursor is some(at) { at + 1 } else { 0 }
+      invariant is_in_order(waiting.items(), reached) and count_at(waiting.items(), reached) == tied
       invariant if cursor is some(at) { at < links.size and links[at].to == next.node }
       invariant corrected[next.node].estimate is :about(now) and now <= next.distance
       invariant every number, other in links {

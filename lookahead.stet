@@ -26,6 +26,7 @@ pub fn explore<State: Key + Copy + Owned>(
   start: State,
   allowance: Limit,
 ) -> Neighborhood<State> {
+  claim terminates
   claim moves_from.calls.size <= allowance
   claim if succeeds { result.expanded == moves_from.calls.size }
   claim if succeeds { result.mirrors(world, learned) and result.begins_at(start) }
@@ -38,6 +39,7 @@ pub fn explore<State: Key + Copy + Owned>(
   queue.offer(first, 0, area.nodes[first].estimate)
 
   while area.expanded < allowance and queue.pop() is some(next) {
+    decreases (allowance - area.expanded, queue.entries.size)
     invariant moves_from.calls.size == area.expanded and area.expanded <= allowance
     invariant area.mirrors(world, learned) and area.begins_at(start)
     invariant (area.nodes[0].kind is :expanded) == (area.expanded > 0)

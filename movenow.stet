@@ -96,6 +96,7 @@ pub fn Learned.decide(
   allowance: Limit,
   max_steps: Limit = 1,
 ) -> Decision<State> fails Overflow {
+  claim terminates
   claim lookahead.moves_from.calls.size <= allowance
   claim if succeeds and result is :go(plan) { plan.expanded == lookahead.moves_from.calls.size }
   claim if fails { identical(self, old self) }

@@ -14,6 +14,8 @@ pub fn decide(
   allowance: Limit,
   max_steps: Limit,
 ) -> Decision<Int> {
+  claim terminates
+
   // This counts in the world itself, so no expansion can go round it.
   claim Listed.moves.calls.size <= allowance
   claim if fails { identical(learned, old learned) }

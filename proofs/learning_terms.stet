@@ -47,6 +47,14 @@ spec fn is_waiting(waiting: [Entry], corrected: [Corrected], node: Int) -> Bool 
   any entry in waiting { is_current(entry, corrected, node) }
 }
 
+spec fn is_in_order(waiting: [Entry], reached: Int) -> Bool {
+  is_heap(waiting, is_nearer) and every entry in waiting { reached <= entry.distance }
+}
+
+spec fn count_at(waiting: [Entry], distance: Int) -> Int {
+  waiting.count(entry => entry.distance == distance)
+}
+
 // Whether `found` is the last of the links before `end` that leads to the node.
 spec fn is_last_into(links: [Link], node: Int, end: Int, found: Size?) -> Bool {
   (if found is some(at) { at < end and links[at].to == node } else { true })
