@@ -16,12 +16,14 @@ type Entry { distance: Distance, node: Size }
 pub fn correct(nodes: [Node], links: [Link]) -> List<Corrected> {
   require are_linked(nodes, links)
   claim terminates
+  claim if succeeds { result.size == nodes.size and are_in_range(links, result) }
   claim if succeeds { is_solution(nodes, links, result) }
 
   incoming = Incoming.of(links, nodes.size)
   var corrected = List<Corrected>(), waiting = Heap<Entry>()
   for number, node in nodes {
     invariant is_heap(waiting.items(), is_nearer)
+    invariant every entry in waiting.items() { entry.node < nodes.size }
     invariant every n in 0..number {
       corrected[n].best is none and is_justified(nodes, links, corrected, n)
     }
@@ -41,6 +43,7 @@ pub fn correct(nodes: [Node], links: [Link]) -> List<Corrected> {
   while waiting.pop(is_nearer) is some(next) {
     decreases (Int.max_value() - reached, count_at(waiting.items(), reached))
     invariant is_in_order(waiting.items(), reached)
+    invariant every entry in waiting.items() { entry.node < nodes.size }
     invariant every n in 0..nodes.size { is_justified(nodes, links, corrected, n) }
 
     // A link that could still improve a choice ends at a node that's waiting its turn.
@@ -88,6 +91,8 @@ pub fn correct(nodes: [Node], links: [Link]) -> List<Corrected> {
 
 // Follows the best choices from node 0, as far as the neighborhood's edge or the limit.
 pub fn best_links(links: [Link], corrected: [Corrected], limit: Limit) -> List<Link> {
+  require corrected.size > 0, are_in_range(links, corrected)
+  claim result.all(link => link.to < corrected.size)
   claim result.size <= limit and result.is_empty() == (corrected[0].best is none)
   claim is_best_path(links, corrected, result)
 
@@ -102,16 +107,24 @@ pub fn best_links(links: [Link], corrected: [Corrected], limit: Limit) -> List<L
   path
 }
 
+// Whether every link and every choice names a node and a link that exist.
+pub fn are_in_range(links: [Link], corrected: [Corrected]) -> Bool {
+  links.all(link => link.to < corrected.size) and corrected.all(node => {
+    best = node.best else return true
+    best.link < links.size and best.target < corrected.size
+  })
+}
+
 fn is_nearer(a: Entry, b: Entry) -> Bool { a.distance < b.distance }
 
 // Of two ways that look equally long, the better one leaves less to guesswork. Otherwise an agent
 // that had found a shortest route could turn off it, toward a dead end that looks just as good.
-fn is_better(a: Choice, b: Choice, nodes: [Node]) -> Bool {
+inline fn is_better(a: Choice, b: Choice, nodes: [Node]) -> Bool {
   if a.distance != b.distance { return a.distance < b.distance }
   (guesswork(nodes[a.target]), a.link) < (guesswork(nodes[b.target]), b.link)
 }
 
-fn guesswork(target: Node) -> (Bool, Distance) {
+inline fn guesswork(target: Node) -> (Bool, Distance) {
   :about(left) = target.estimate else panic("an unreachable state is never a target")
   (target.kind is not :goal, left)
 }
@@ -120,7 +133,12 @@ fn guesswork(target: Node) -> (Bool, Distance) {
 type Incoming { last: List<Size?>, previous: List<Size?> }
 
 fn Incoming.of(links: [Link], node_count: Size) -> Incoming {
+  require links.all(link => link.to < node_count)
   claim result.last.size == node_count and result.previous.size == links.size
+  claim every n in 0..links.size {
+    if result.previous[n] is some(earlier) { earlier < n }
+  }
+
   claim every node in 0..node_count { is_last_into(links, node, links.size, result.last[node]) }
   claim every n, link in links { is_last_into(links, link.to, n, result.previous[n]) }
 

@@ -10,6 +10,8 @@ pub type Kind = expanded | frontier | goal
 
 pub data Node { kind: Kind, estimate: Estimate }
 
+fn Node.can_expand(self) -> Bool { @kind is :frontier and @estimate is :about(_) }
+
 // A move between two numbered states.
 pub data Link { from: Size, to: Size, cost: Cost }
 
@@ -17,8 +19,7 @@ pub data Neighborhood<State: Key + Copy + Owned> {
   states: Map<State, ()>,  // A state's number is its position here, and in `nodes`.
   nodes: List<Node> = [],
   links: List<Link> = [],  // Every move out of an expanded state.
-  expanded: Size = 0,
-}
+} where nodes.size == states.size and are_linked(nodes, links)
 
 pub fn explore<State: Key + Copy + Owned>(
   world: any World of State,
@@ -28,7 +29,8 @@ pub fn explore<State: Key + Copy + Owned>(
 ) -> Neighborhood<State> {
   claim terminates
   claim moves_from.calls.size <= allowance
-  claim if succeeds { result.expanded == moves_from.calls.size }
+  claim if succeeds { count_expanded(result.nodes) == moves_from.calls.size }
+  claim if succeeds { result.nodes.size > 0 }
   claim if succeeds { result.mirrors(world, learned) and result.begins_at(start) }
   claim if succeeds {
     result.nodes[0].kind is not :frontier or result.nodes[0].estimate is :unreachable
@@ -38,24 +40,25 @@ pub fn explore<State: Key + Copy + Owned>(
   first = area.number(world, learned, start)
   queue.offer(first, 0, area.nodes[first].estimate)
 
-  while area.expanded < allowance and queue.pop() is some(next) {
-    decreases (allowance - area.expanded, queue.entries.size)
-    invariant moves_from.calls.size == area.expanded and area.expanded <= allowance
+  for _expanded in 0..allowance {
+    invariant moves_from.calls.size == _expanded and count_expanded(area.nodes) == _expanded
+    invariant area.nodes.size > 0 and queue.cheapest.size <= area.nodes.size
     invariant area.mirrors(world, learned) and area.begins_at(start)
-    invariant (area.nodes[0].kind is :expanded) == (area.expanded > 0)
-    invariant area.expanded > 0 or every entry in queue.entries.items() { entry.node == 0 }
-    invariant area.expanded > 0 or queue.entries.size > 0 or area.nodes[0].estimate is :unreachable
+    invariant queue.has_only_open(area.nodes)
+    invariant (area.nodes[0].kind is :expanded) == (_expanded > 0)
+    invariant _expanded > 0 or area.nodes.size == 1
+    invariant _expanded > 0 or queue.has(0) or area.nodes[0].estimate is :unreachable
 
-    match area.nodes[next.node].kind {
-      :goal => break
-      // Expanding a state again when a cheaper way to it turns up would add no link.
-      :expanded => continue
-      :frontier => {}
-    }
+    next = queue.pop() else break
+    if not area.nodes[next.node].can_expand() { break }
 
     known = area.links.size
     area.expand(world, learned, next.node)
     for link in area.links[known..] {
+      invariant queue.cheapest.size <= area.nodes.size
+      invariant queue.has_only_open(area.nodes)
+
+      // Expanding a state again when a cheaper way to it turns up would add no link.
       node = area.nodes[link.to]
       if node.kind is not :expanded {
         queue.offer(link.to, add(next.traveled, link.cost), node.estimate)
@@ -73,8 +76,11 @@ fn Neighborhood.number(
   learned: Learned<State>,
   state: State,
 ) -> Size {
+  claim result < @nodes.size and @nodes.size >= old @nodes.size
+  claim every n in 0..old @nodes.size { @nodes[n] == (old @nodes)[n] }
+
   number = @states.position_or_insert(state, ())
-  if number == @nodes.size {
+  if @states.size > @nodes.size {
     kind: Kind = if world.is_goal(state) { :goal } else { :frontier }
     @nodes.push(Node { kind, estimate: learned.estimate(world, state) })
   }
@@ -84,29 +90,24 @@ fn Neighborhood.number(
 
 fn Neighborhood.expand(edit self, world: any World of State, learned: Learned<State>, from: Size) {
   // This isn't a `proved require`, since every importer would have to prove that for its own world.
-  spec is_ready = (old self).mirrors(world, learned) and (old @nodes).get(from)?.kind == :frontier
+  spec is_ready = (old self).mirrors(world, learned) and (old @nodes)[from].kind is :frontier
 
-  require @nodes.size == @states.size
+  require from < @nodes.size and @nodes[from].estimate is :about(_)
+  claim @links.size >= old @links.size and @nodes.size >= old @nodes.size
   claim if is_ready { @mirrors(world, learned) }
-  claim @expanded == old @expanded + 1
-  claim @nodes.size >= old @nodes.size and @nodes[from].kind is :expanded
-  claim every n, node in old @nodes {
-    @states.key_at(n) == (old @states).key_at(n) and (n == from or @nodes[n] == node)
-  }
+  claim if is_ready { count_expanded(@nodes) == count_expanded(old @nodes) + 1 }
+  claim @extends(old self, from)
 
+  @nodes[from].kind = :expanded
   spec known = @links.size
+  spec count = count_expanded(@nodes)
   moves = moves_from(world, @states.key_at(from))
   for done, move in moves {
-    invariant if is_ready { @has_true_nodes(world, learned) }
     invariant @nodes.size == @states.size and @nodes.size >= old @nodes.size
-    invariant every n, node in @nodes {
-      if n < old @nodes.size {
-        @states.key_at(n) == (old @states).key_at(n) and node == (old @nodes)[n]
-      } else {
-        node.kind is not :expanded
-      }
-    }
-
+    invariant are_linked(@nodes, @links)
+    invariant @nodes[from].kind is :expanded and @nodes[from].estimate is :about(_)
+    invariant @extends(old self, from) and count_expanded(@nodes) == count
+    invariant if is_ready { @has_true_nodes(world, learned) }
     invariant @links.size == known + done and (old @links).is_prefix_of(@links)
     invariant every n in known..@links.size { @is_link_for(@links[n], from, moves[n - known]) }
     invariant every n in 0..done { @is_link_for(@links[known + n], from, moves[n]) }
@@ -114,9 +115,6 @@ fn Neighborhood.expand(edit self, world: any World of State, learned: Learned<St
     to = @number(world, learned, move.to)
     @links.push(Link { from, to, cost: move.cost })
   }
-
-  @nodes[from].kind = :expanded
-  @expanded += 1
 }
 
 // The only place that asks a world for moves, so that claims can count the expansions.
@@ -127,27 +125,56 @@ pub fn moves_from<State: Key + Copy + Owned>(
   world.moves(state)
 }
 
-// Whether every link joins two of the nodes, and starts at an expanded one.
+// Whether every link joins two of the nodes, and starts at an expanded one that had an estimate.
 pub fn are_linked(nodes: [Node], links: [Link]) -> Bool {
-  links.all(link => link.to < nodes.size and nodes.get(link.from)?.kind == :expanded)
+  links.all(link => {
+    link.to < nodes.size
+      and link.from < nodes.size
+      and nodes[link.from].kind is :expanded
+      and nodes[link.from].estimate is :about(_)
+  })
 }
+
+pub fn count_expanded(nodes: [Node]) -> Size { nodes.count(node => node.kind is :expanded) }
 
 pub fn add(a: Distance, b: Distance) -> Distance { a.checked_add(b) else fail Overflow {} }
 
 // The states that are waiting to be expanded, and the cheapest known way to each.
 type Queue { entries: Heap<Entry> = Heap(), cheapest: List<Distance?> = [] }
+  claim are_entries_for(@entries.items(), @cheapest)
 
 type Entry { total: Distance, traveled: Distance, node: Size }
 
 fn Queue.offer(edit self, node: Size, traveled: Distance, estimate: Estimate) {
+  claim @cheapest.size <= max(old @cheapest.size, node + 1)
+
   :about(left) = estimate else return
   @cheapest.grow_to(node + 1, none)
   if @cheapest[node] is some(known) and known <= traveled { return }
-  @cheapest[node] = traveled
   @entries.push(Entry { total: add(traveled, left), traveled, node }, comes_first)
+  @cheapest[node] = traveled
 }
 
-fn Queue.pop(edit self) -> Entry? { @entries.pop(comes_first) }
+fn Queue.pop(edit self) -> Entry? {
+  claim @cheapest.size == old @cheapest.size
+  claim if result is some(entry) { entry.node < @cheapest.size }
+  claim if result is some(entry) {
+    (old self).has(entry.node) and @cheapest == (old @cheapest).with_item_at(entry.node, none)
+  }
+
+  claim if result is none {
+    every n in 0..@cheapest.size { not (old self).has(n) }
+  }
+
+  while @entries.pop(comes_first) is some(entry) {
+    invariant @cheapest == old @cheapest and are_entries_for(@entries.items(), @cheapest)
+
+    // An entry is left behind when a cheaper way is found.
+    if @cheapest[entry.node].take() is not none { return entry }
+  }
+
+  none
+}
 
 // A tie goes to the state that's further along, so open ground is crossed and not flooded.
 fn comes_first(a: Entry, b: Entry) -> Bool {

@@ -8,7 +8,7 @@ fn expanded_from_0(world: Listed, allowance: Limit) -> List<Int> {
     if node.kind is :expanded { states.push(area.states.key_at(number)) }
   }
 
-  expect area.expanded == states.size
+  expect count_expanded(area.nodes) == states.size
   states.sorted()
 }
 

@@ -3,6 +3,10 @@
 
 pub module
 
+// An agent has to move on every tick.
+must not panic
+must terminate
+
 part proofs/table
 
 import ./learning { Corrected }
@@ -120,11 +124,12 @@ pub fn Learned.decide(
   path = learning.best_links(area.links, corrected, max_steps)
   steps = path.map(link => Move<State> { to: area.states.key_at(link.to), cost: link.cost })
   proof best_links_are_best_moves(world, old self, self, area, corrected, path, steps)
-  :go(Plan { steps, target: area.states.key_at(first.target), expanded: area.expanded })
+  expanded = lookahead.count_expanded(area.nodes)
+  :go(Plan { steps, target: area.states.key_at(first.target), expanded })
 }
 
 fn Learned.remember(edit self, area: Neighborhood<State>, corrected: [Corrected]) {
-  require area.nodes.size == area.states.size, corrected.size == area.nodes.size
+  require corrected.size == area.nodes.size
   claim is_stored(old self, self, area, corrected, area.nodes.size)
 
   for number, node in area.nodes {

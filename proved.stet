@@ -15,6 +15,7 @@ pub fn decide(
   max_steps: Limit,
 ) -> Decision<Int> {
   claim terminates
+  claim never panics
 
   // This counts in the world itself, so no expansion can go round it.
   claim Listed.moves.calls.size <= allowance

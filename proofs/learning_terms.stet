@@ -16,6 +16,8 @@ pub spec fn is_justified(nodes: [Node], links: [Link], corrected: [Corrected], n
 
   best = corrected[n].best else return estimate is :unreachable
   best.link < links.size
+    and best.target < nodes.size
+    and nodes[best.target].estimate is :about(_)
     and links[best.link].from == n
     and corrected[links[best.link].to].estimate is :about(rest)
     and links[best.link].cost + rest <= best.distance

@@ -7,10 +7,20 @@ pub spec fn Neighborhood.begins_at(self, start: State) -> Bool {
 
 // The nodes say what the world and the table do, and the links are just the expanded states' moves.
 pub spec fn Neighborhood.mirrors(self, world: any World of State, learned: Learned<State>) -> Bool {
-  @has_true_nodes(world, learned)
-    and are_linked(@nodes, @links)
-    and @has_only_moves(world)
-    and @has_all_moves(world)
+  @has_true_nodes(world, learned) and @has_only_moves(world) and @has_all_moves(world)
+}
+
+// It has the earlier neighborhood's nodes, with just `from` newly expanded.
+spec fn Neighborhood.extends(self, earlier: Neighborhood<State>, from: Int) -> Bool {
+  every n, node in @nodes {
+    if n < earlier.nodes.size {
+      @states.key_at(n) == earlier.states.key_at(n)
+        and node.estimate == earlier.nodes[n].estimate
+        and (if n == from { node.kind is :expanded } else { node.kind == earlier.nodes[n].kind })
+    } else {
+      node.kind is not :expanded
+    }
+  }
 }
 
 spec fn Neighborhood.has_true_nodes(
@@ -45,4 +55,23 @@ spec fn Neighborhood.is_link_for(self, link: Link, from: Int, move: Move<State>)
     and link.cost == move.cost
     and link.to < @states.size
     and @states.key_at(link.to) == move.to
+}
+
+// Each entry's node has a place in `cheapest`, and each node that's waiting has an entry.
+spec fn are_entries_for(entries: [Entry], cheapest: [Distance?]) -> Bool {
+  (every entry in entries { entry.node < cheapest.size }) and every n in 0..cheapest.size {
+    cheapest[n] is none or any entry in entries { entry.node == n }
+  }
+}
+
+spec fn Queue.has(self, node: Int) -> Bool {
+  0 <= node < @cheapest.size and @cheapest[node] is not none
+}
+
+spec fn Queue.has_only_open(self, nodes: [Node]) -> Bool {
+  every n in 0..@cheapest.size {
+    if @has(n) {
+      nodes[n].kind is not :expanded and nodes[n].estimate is :about(_)
+    }
+  }
 }
