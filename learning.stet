@@ -19,11 +19,10 @@ pub fn correct(nodes: [Node], links: [Link]) -> List<Corrected> {
   claim if succeeds { result.size == nodes.size and are_in_range(links, result) }
   claim if succeeds { is_solution(nodes, links, result) }
 
-  incoming = Incoming.of(links, nodes.size)
+  var incoming = Incoming.of(links, nodes.size)
   var corrected = List<Corrected>(), waiting = Heap<Entry>()
   for number, node in nodes {
-    invariant is_heap(waiting.items(), is_nearer)
-    invariant every entry in waiting.items() { entry.node < nodes.size }
+    invariant is_in_order(waiting.items(), corrected, 0)
     invariant every n in 0..number {
       corrected[n].best is none and is_justified(nodes, links, corrected, n)
     }
@@ -38,36 +37,35 @@ pub fn correct(nodes: [Node], links: [Link]) -> List<Corrected> {
     if estimate is :about(distance) { waiting.push(Entry { distance, node: number }, is_nearer) }
   }
 
-  // The distance that the search has reached. Costs are positive, so each new entry is beyond it.
+  // The distance that the search has reached. Costs are positive, so estimates up to it are final.
   spec var reached = 0
-  while waiting.pop(is_nearer) is some(next) {
-    decreases (Int.max_value() - reached, count_at(waiting.items(), reached))
-    invariant is_in_order(waiting.items(), reached)
-    invariant every entry in waiting.items() { entry.node < nodes.size }
-    invariant every n in 0..nodes.size { is_justified(nodes, links, corrected, n) }
 
-    // A link that could still improve a choice ends at a node that's waiting its turn.
-    invariant every other in links {
-      is_considered(corrected, other) or is_waiting(waiting.items(), corrected, other.to)
+  // Each node has at most one turn, in which the links into it are followed back.
+  for _turn in 0..nodes.size {
+    invariant incoming.last.count(last => last is none) >= _turn
+    invariant every n in 0..nodes.size {
+      incoming.last[n] is none or is_last_into(links, n, links.size, incoming.last[n])
     }
 
+    invariant is_in_order(waiting.items(), corrected, reached)
+    invariant every n in 0..nodes.size { is_justified(nodes, links, corrected, n) }
+    invariant every other in links {
+      is_accounted_for(other, corrected, waiting.items(), incoming.last, reached)
+    }
+
+    next = pop_nearest(edit waiting, incoming.last) else break
     spec reached = next.distance
-
-    // An entry is left behind when a shorter way is found.
-    if corrected[next.node].estimate != :about(next.distance) { continue }
-
     target = corrected[next.node].best?.target else next.node
-    var cursor = incoming.last[next.node]
-    spec tied = count_at(waiting.items(), reached)
+    var cursor = incoming.last[next.node].take()
     while cursor is some(link) {
       decreases if cursor is some(at) { at + 1 } else { 0 }
-      invariant is_in_order(waiting.items(), reached) and count_at(waiting.items(), reached) == tied
+      invariant is_in_order(waiting.items(), corrected, reached)
+      invariant every n in 0..nodes.size { is_justified(nodes, links, corrected, n) }
       invariant if cursor is some(at) { at < links.size and links[at].to == next.node }
-      invariant corrected[next.node].estimate is :about(now) and now <= next.distance
+      invariant corrected[next.node].estimate == :about(next.distance)
       invariant every number, other in links {
-        is_considered(corrected, other)
-          or is_waiting(waiting.items(), corrected, other.to)
-          or (is_current(next, corrected, other.to) and cursor is some(at) and number <= at)
+        is_accounted_for(other, corrected, waiting.items(), incoming.last, reached)
+          or (other.to == next.node and cursor is some(at) and number <= at)
       }
 
       cursor = incoming.previous[link]
@@ -87,6 +85,24 @@ pub fn correct(nodes: [Node], links: [Link]) -> List<Corrected> {
   }
 
   corrected
+}
+
+// Skips the entries of nodes that have no links left to follow back, such as one that was left
+// behind when a shorter way was found.
+inline fn pop_nearest(edit waiting: Heap<Entry>, last: [Size?]) -> Entry? {
+  spec before = (old waiting).items()
+
+  while waiting.pop(is_nearer) is some(next) {
+    invariant if is_heap(before, is_nearer) { is_heap(waiting.items(), is_nearer) }
+    invariant every entry in waiting.items() { before.has(entry) }
+    invariant every entry in before {
+      waiting.items().has(entry) or (entry.node < last.size and last[entry.node] is none)
+    }
+
+    if last[next.node] is not none { return next }
+  }
+
+  none
 }
 
 // Follows the best choices from node 0, as far as the neighborhood's edge or the limit.
@@ -131,14 +147,13 @@ inline fn guesswork(target: Node) -> (Bool, Distance) {
 
 // The links into each node, as chains from the last to the first, so no node needs its own list.
 type Incoming { last: List<Size?>, previous: List<Size?> }
+  where every n in 0..previous.size {
+    if previous[n] is some(earlier) { earlier < n }
+  }
 
 fn Incoming.of(links: [Link], node_count: Size) -> Incoming {
   require links.all(link => link.to < node_count)
   claim result.last.size == node_count and result.previous.size == links.size
-  claim every n in 0..links.size {
-    if result.previous[n] is some(earlier) { earlier < n }
-  }
-
   claim every node in 0..node_count { is_last_into(links, node, links.size, result.last[node]) }
   claim every n, link in links { is_last_into(links, link.to, n, result.previous[n]) }
 

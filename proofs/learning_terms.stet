@@ -49,12 +49,32 @@ spec fn is_waiting(waiting: [Entry], corrected: [Corrected], node: Int) -> Bool 
   any entry in waiting { is_current(entry, corrected, node) }
 }
 
-spec fn is_in_order(waiting: [Entry], reached: Int) -> Bool {
-  is_heap(waiting, is_nearer) and every entry in waiting { reached <= entry.distance }
+spec fn is_within(corrected: [Corrected], node: Int, reached: Int) -> Bool {
+  corrected[node].estimate is :about(distance) and distance <= reached
 }
 
-spec fn count_at(waiting: [Entry], distance: Int) -> Int {
-  waiting.count(entry => entry.distance == distance)
+// No entry is nearer than the search has reached, or than its node's estimate.
+spec fn is_in_order(waiting: [Entry], corrected: [Corrected], reached: Int) -> Bool {
+  is_heap(waiting, is_nearer) and every entry in waiting {
+    reached <= entry.distance
+      and entry.node < corrected.size
+      and is_within(corrected, entry.node, entry.distance)
+  }
+}
+
+// The link has been followed back, or will be if there's a way out of the node that it ends at.
+spec fn is_accounted_for(
+  link: Link,
+  corrected: [Corrected],
+  waiting: [Entry],
+  last: [Size?],
+  reached: Int,
+) -> Bool {
+  if last[link.to] is none {
+    is_within(corrected, link.to, reached) and is_considered(corrected, link)
+  } else {
+    corrected[link.to].estimate is :unreachable or is_waiting(waiting, corrected, link.to)
+  }
 }
 
 // Whether `found` is the last of the links before `end` that leads to the node.
