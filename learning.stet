@@ -1,8 +1,8 @@
 // Corrects the estimates inside a neighborhood, by Dijkstra's algorithm from its edge inward.
 part proofs/learning_terms
 
-import ./lookahead { Link, Node, add, are_linked }
-import ./movenow { Distance, Estimate, Limit }
+import ./lookahead { Link, Node, add, are_linked, count_expanded }
+import ./movenow { Bounds, Distance, Estimate, Limit }
 
 // `best` is none at the neighborhood's edge, and where there's no way out.
 pub data Corrected { estimate: Estimate, best: Choice? = none }
@@ -17,6 +17,12 @@ pub fn correct(nodes: [Node], links: [Link]) -> List<Corrected> {
   require are_linked(nodes, links)
   claim terminates
   claim if succeeds { result.size == nodes.size and are_in_range(links, result) }
+  claim if fails {
+    every most: Bounds {
+      if are_within(nodes, links, most) { most.sum_of(count_expanded(nodes) + 1) > Int.max_value() }
+    }
+  }
+
   claim if succeeds { is_solution(nodes, links, result) }
 
   var incoming = Incoming.of(links, nodes.size)
@@ -48,6 +54,7 @@ pub fn correct(nodes: [Node], links: [Link]) -> List<Corrected> {
     }
 
     invariant is_in_order(waiting.items(), corrected, reached)
+    invariant grows_by_steps(nodes, links, corrected)
     invariant every n in 0..nodes.size { is_justified(nodes, links, corrected, n) }
     invariant every other in links {
       is_accounted_for(other, corrected, waiting.items(), incoming.last, reached)
@@ -61,6 +68,7 @@ pub fn correct(nodes: [Node], links: [Link]) -> List<Corrected> {
       decreases if cursor is some(at) { at + 1 } else { 0 }
       invariant is_in_order(waiting.items(), corrected, reached)
       invariant every n in 0..nodes.size { is_justified(nodes, links, corrected, n) }
+      invariant grows_by_steps(nodes, links, corrected)
       invariant if cursor is some(at) { at < links.size and links[at].to == next.node }
       invariant corrected[next.node].estimate == :about(next.distance)
       invariant every number, other in links {
@@ -71,6 +79,7 @@ pub fn correct(nodes: [Node], links: [Link]) -> List<Corrected> {
       cursor = incoming.previous[link]
       from = links[link].from
       :about(floor) = nodes[from].estimate else panic("an unreachable state is never expanded")
+      proof only_expanded_choose(nodes, corrected)
       choice = Choice { link, distance: add(links[link].cost, next.distance), target }
       if corrected[from].best is some(best) and not is_better(choice, best, nodes) { continue }
 

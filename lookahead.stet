@@ -3,7 +3,7 @@
 // States are numbered as they're found, from 0 for the start, so that later work needn't hash them.
 part proofs/lookahead_terms
 
-import ./movenow { Cost, Distance, Estimate, Learned, Limit, Move, Overflow, World }
+import ./movenow { Bounds, Cost, Distance, Estimate, Learned, Limit, Move, Overflow, World }
 
 // A goal is never expanded, so it's always at the edge of a neighborhood.
 pub type Kind = expanded | frontier | goal
@@ -29,6 +29,7 @@ pub fn explore<State: Key + Copy + Owned>(
 ) -> Neighborhood<State> {
   claim terminates
   claim moves_from.calls.size <= allowance
+  claim if fails { learned.may_overflow(world, moves_from.calls.size) }
   claim if succeeds { count_expanded(result.nodes) == moves_from.calls.size }
   claim if succeeds { result.nodes.size > 0 }
   claim if succeeds { result.mirrors(world, learned) and result.begins_at(start) }
@@ -45,6 +46,10 @@ pub fn explore<State: Key + Copy + Owned>(
     invariant area.nodes.size > 0 and queue.cheapest.size <= area.nodes.size
     invariant area.mirrors(world, learned) and area.begins_at(start)
     invariant queue.has_only_open(area.nodes)
+    invariant every most: Bounds {
+      if learned.is_within(world, most) { queue.is_within(_expanded * most.cost) }
+    }
+
     invariant (area.nodes[0].kind is :expanded) == (_expanded > 0)
     invariant _expanded > 0 or area.nodes.size == 1
     invariant _expanded > 0 or queue.has(0) or area.nodes[0].estimate is :unreachable
@@ -57,6 +62,9 @@ pub fn explore<State: Key + Copy + Owned>(
     for link in area.links[known..] {
       invariant queue.cheapest.size <= area.nodes.size
       invariant queue.has_only_open(area.nodes)
+      invariant every most: Bounds {
+        if learned.is_within(world, most) { queue.is_within((_expanded + 1) * most.cost) }
+      }
 
       // Expanding a state again when a cheaper way to it turns up would add no link.
       node = area.nodes[link.to]
@@ -162,12 +170,15 @@ fn Queue.pop(edit self) -> Entry? {
     (old self).has(entry.node) and @cheapest == (old @cheapest).with_item_at(entry.node, none)
   }
 
+  claim every entry in @entries.items() { (old @entries).items().has(entry) }
+  claim if result is some(entry) { (old @entries).items().has(entry) }
   claim if result is none {
     every n in 0..@cheapest.size { not (old self).has(n) }
   }
 
   while @entries.pop(comes_first) is some(entry) {
     invariant @cheapest == old @cheapest and are_entries_for(@entries.items(), @cheapest)
+    invariant every other in @entries.items() { (old @entries).items().has(other) }
 
     // An entry is left behind when a cheaper way is found.
     if @cheapest[entry.node].take() is not none { return entry }

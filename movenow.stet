@@ -101,9 +101,11 @@ pub fn Learned.decide(
   max_steps: Limit = 1,
 ) -> Decision<State> fails Overflow {
   claim terminates
+  claim never panics
   claim lookahead.moves_from.calls.size <= allowance
   claim if succeeds and result is :go(plan) { plan.expanded == lookahead.moves_from.calls.size }
   claim if fails { identical(self, old self) }
+  claim if fails { @may_overflow(world, lookahead.moves_from.calls.size + 1) }
   claim @is_correction_of(old self, world)
   claim if succeeds { (result is :at_goal) == world.is_goal(here) }
   claim if succeeds {
@@ -141,6 +143,24 @@ fn Learned.remember(edit self, area: Neighborhood<State>, corrected: [Corrected]
 }
 
 // The claims above are written in terms of these definitions.
+
+// That many moves at the dearest cost, plus the highest estimate, wouldn't fit in an Int.
+pub spec fn Learned.may_overflow(self, world: any World of State, moves: Int) -> Bool {
+  every most: Bounds {
+    if @is_within(world, most) { most.sum_of(moves) > Int.max_value() }
+  }
+}
+
+pub data Bounds { cost: Cost, estimate: Distance }
+
+pub spec fn Bounds.sum_of(self, moves: Int) -> Int { moves * @cost + @estimate }
+
+pub spec fn Learned.is_within(self, world: any World of State, most: Bounds) -> Bool {
+  every state: State {
+    (if @estimate(world, state) is :about(distance) { distance <= most.estimate } else { true })
+      and every move in world.moves(state) { move.cost <= most.cost }
+  }
+}
 
 pub spec fn Learned.are_best_moves(
   self,

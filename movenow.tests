@@ -95,6 +95,16 @@ test "the largest distance is exact, and a larger one fails and teaches nothing"
   expect learned.estimate(world, 0) == :about(most)
 }
 
+test "a sum can also overflow while estimates are corrected, but only past the limit" {
+  // One expansion makes a sum of two moves and a guess: round the loop, and then on to 1.
+  half = Int.max_value() / 2
+  roads: List<(Int, Int, Cost)> = [(0, 0, half), (0, 1, half)]
+  var learned = Learned<Int>.new()
+  expect learned.decide(one_way(roads, goals: [], guesses: [0, 2]), 0, 1) fails Overflow {}
+  expect learned.raised.is_empty()
+  expect stops(learned.decide(one_way(roads, goals: [], guesses: [0, 1]), 0, 1)) == [1]
+}
+
 test "a table can be saved, and carries on where it left off" {
   world = one_way([(0, 1, 1), (0, 2, 2), (2, 3, 4)], goals: [3])
   var learned = Learned<Int>.new()

@@ -3,7 +3,8 @@
 part proofs/routes
 
 import ./listed { Listed }
-import ./movenow { Decision, Learned, Limit, Move }
+import ./lookahead { moves_from }
+import ./movenow { Bounds, Decision, Learned, Limit, Move }
 
 pub type Route = List<Move<Int>>
 
@@ -16,10 +17,16 @@ pub fn decide(
 ) -> Decision<Int> {
   claim terminates
   claim never panics
-
-  // This counts in the world itself, so no expansion can go round it.
-  claim Listed.moves.calls.size <= allowance
   claim if fails { identical(learned, old learned) }
+
+  // A call only fails if its sums could be too large.
+  claim every most: Bounds {
+    if (old learned).is_within(world, most)
+        and (allowance + 1) * most.cost + most.estimate <= Int.max_value() {
+      succeeds
+    }
+  }
+
   claim if succeeds { (result is :at_goal) == world.is_goal(here) }
   claim if succeeds and result is :go(plan) {
     1 <= plan.steps.size <= max_steps and learned.are_best_moves(world, here, plan.steps)
@@ -39,6 +46,24 @@ pub fn decide(
   decision = learned.decide(world, here, allowance, max_steps)
   proof correcting_is_safe(world, old learned, learned)
   decision
+}
+
+// The claims that are about which states a call expands. They're slow to prove beside the others.
+pub fn decide_watched(
+  edit learned: Learned<Int>,
+  world: Listed,
+  here: Int,
+  allowance: Limit,
+  max_steps: Limit,
+) -> Decision<Int> {
+  // This counts in the world itself, so no expansion can go round it.
+  claim Listed.moves.calls.size <= allowance
+  claim if succeeds and result is :go(plan) { plan.expanded == moves_from.calls.size }
+
+  // However large the allowance, only the states that were expanded count toward an overflow.
+  claim if fails { (old learned).may_overflow(world, moves_from.calls.size + 1) }
+
+  learned.decide(world, here, allowance, max_steps)
 }
 
 // A new table meets the conditions above, and each call keeps them, so they hold after any calls.

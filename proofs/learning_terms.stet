@@ -82,3 +82,30 @@ spec fn is_last_into(links: [Link], node: Int, end: Int, found: Size?) -> Bool {
   (if found is some(at) { at < end and links[at].to == node } else { true })
     and every n in 0..end { links[n].to != node or (found is some(at) and n <= at) }
 }
+
+pub spec fn are_within(nodes: [Node], links: [Link], most: Bounds) -> Bool {
+  (every link in links { link.cost <= most.cost }) and every node in nodes {
+    if node.estimate is :about(distance) { distance <= most.estimate }
+  }
+}
+
+spec fn count_chosen(corrected: [Corrected]) -> Int {
+  corrected.count(node => node.best is not none)
+}
+
+// Each node that has found a way out adds at most one move's cost to the highest estimate.
+spec fn grows_by_steps(nodes: [Node], links: [Link], corrected: [Corrected]) -> Bool {
+  every most: Bounds {
+    if are_within(nodes, links, most) {
+      every node in corrected {
+        if node.estimate is :about(distance) { distance <= most.sum_of(count_chosen(corrected)) }
+      }
+    }
+  }
+}
+
+proof fn only_expanded_choose(nodes: [Node], corrected: [Corrected]) {
+  require corrected.size == nodes.size
+  require every n in 0..nodes.size { corrected[n].best is none or nodes[n].kind is :expanded }
+  claim count_chosen(corrected) <= nodes.count(node => node.kind is :expanded)
+}
