@@ -54,7 +54,7 @@ pub fn correct(nodes: [Node], links: [Link]) -> List<Corrected> {
     }
 
     invariant is_in_order(waiting.items(), corrected, reached)
-    invariant grows_by_steps(nodes, links, corrected)
+    invariant grows_by_steps(nodes, links, corrected), rests_on_final(links, corrected, reached)
     invariant every n in 0..nodes.size { is_justified(nodes, links, corrected, n) }
     invariant every other in links {
       is_accounted_for(other, corrected, waiting.items(), incoming.last, reached)
@@ -68,9 +68,10 @@ pub fn correct(nodes: [Node], links: [Link]) -> List<Corrected> {
       decreases if cursor is some(at) { at + 1 } else { 0 }
       invariant is_in_order(waiting.items(), corrected, reached)
       invariant every n in 0..nodes.size { is_justified(nodes, links, corrected, n) }
-      invariant grows_by_steps(nodes, links, corrected)
+      invariant grows_by_steps(nodes, links, corrected), rests_on_final(links, corrected, reached)
       invariant if cursor is some(at) { at < links.size and links[at].to == next.node }
       invariant corrected[next.node].estimate == :about(next.distance)
+      invariant target == target_of(corrected, next.node)
       invariant every number, other in links {
         is_accounted_for(other, corrected, waiting.items(), incoming.last, reached)
           or (other.to == next.node and cursor is some(at) and number <= at)
@@ -89,7 +90,9 @@ pub fn correct(nodes: [Node], links: [Link]) -> List<Corrected> {
         waiting.push(Entry { distance, node: from }, is_nearer)
       }
 
+      spec earlier = corrected
       corrected[from] = Corrected { estimate: :about(distance), best: choice }
+      proof others_stay_justified(nodes, links, earlier, corrected, from, reached)
     }
   }
 
@@ -119,6 +122,7 @@ pub fn best_links(links: [Link], corrected: [Corrected], limit: Limit) -> List<L
   require corrected.size > 0, are_in_range(links, corrected)
   claim result.all(link => link.to < corrected.size)
   claim result.size <= limit and result.is_empty() == (corrected[0].best is none)
+  claim result.size == limit or corrected[node_before(result, result.size)].best is none
   claim is_best_path(links, corrected, result)
 
   var path = List<Link>(), at: Size = 0

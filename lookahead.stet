@@ -31,6 +31,12 @@ pub fn explore<State: Key + Copy + Owned>(
   claim moves_from.calls.size <= allowance
   claim if fails { learned.may_overflow(world, moves_from.calls.size) }
   claim if succeeds { count_expanded(result.nodes) == moves_from.calls.size }
+  claim if succeeds {
+    every n, node in result.nodes {
+      (node.kind is :expanded) == (moves_from<State>(_, result.states.key_at(n)) called)
+    }
+  }
+
   claim if succeeds { result.nodes.size > 0 }
   claim if succeeds { result.mirrors(world, learned) and result.begins_at(start) }
   claim if succeeds {
@@ -43,6 +49,11 @@ pub fn explore<State: Key + Copy + Owned>(
 
   for _expanded in 0..allowance {
     invariant moves_from.calls.size == _expanded and count_expanded(area.nodes) == _expanded
+    invariant every n, node in area.nodes {
+      (node.kind is :expanded) == (moves_from<State>(_, area.states.key_at(n)) called)
+    }
+
+    invariant every moves_from<State>(_, state) returned _ { area.states.has(state) }
     invariant area.nodes.size > 0 and queue.cheapest.size <= area.nodes.size
     invariant area.mirrors(world, learned) and area.begins_at(start)
     invariant queue.has_only_open(area.nodes)

@@ -7,7 +7,7 @@ pub module
 must not panic
 must terminate
 
-part proofs/table
+part proofs/table, proofs/target
 
 import ./learning { Corrected }
 import ./lookahead { Neighborhood }
@@ -116,6 +116,11 @@ pub fn Learned.decide(
     1 <= plan.steps.size <= max_steps and @are_best_moves(world, here, plan.steps)
   }
 
+  claim if succeeds and result is :go(plan) {
+    lookahead.explore(world, old self, here, allowance) returns seen
+      and @heads_for_best_target(old self, world, seen.expanded_states(), here, max_steps, plan)
+  }
+
   if world.is_goal(here) { return :at_goal }
   area = lookahead.explore(world, self, here, allowance)
   corrected = learning.correct(area.nodes, area.links)
@@ -127,7 +132,19 @@ pub fn Learned.decide(
   steps = path.map(link => Move<State> { to: area.states.key_at(link.to), cost: link.cost })
   proof best_links_are_best_moves(world, old self, self, area, corrected, path, steps)
   expanded = lookahead.count_expanded(area.nodes)
-  :go(Plan { steps, target: area.states.key_at(first.target), expanded })
+  plan = Plan { steps, target: area.states.key_at(first.target), expanded }
+  proof plan_heads_for_best_target(
+    world,
+    old self,
+    self,
+    area,
+    corrected,
+    area.expanded_states(),
+    path,
+    max_steps,
+    plan,
+  )
+  :go(plan)
 }
 
 fn Learned.remember(edit self, area: Neighborhood<State>, corrected: [Corrected]) {
@@ -143,6 +160,68 @@ fn Learned.remember(edit self, area: Neighborhood<State>, corrected: [Corrected]
 }
 
 // The claims above are written in terms of these definitions.
+
+// The steps begin a route of best moves through the expanded states to the plan's target. By the
+// estimates before the call, no way out of those states looks better.
+pub spec fn Learned.heads_for_best_target(
+  self,
+  earlier: Learned<State>,
+  world: any World of State,
+  inside: [State],
+  here: State,
+  max_steps: Int,
+  plan: Plan<State>,
+) -> Bool {
+  :about(best) = @estimate(world, here) else return false
+  (any way: Way<State> {
+    is_way_out(world, inside, here, way.moves)
+      and end_of(here, way.moves) == plan.target
+      and plan.steps.size == min(way.moves.size, max_steps)
+      and plan.steps.is_prefix_of(way.moves)
+      and @are_best_moves(world, here, way.moves)
+      and earlier.outlook(world, here, way.moves) == best
+  })
+    and every other: Way<State> {
+      if is_way_out(world, inside, here, other.moves)
+          and earlier.outlook(world, here, other.moves) is some(outlook) {
+        best <= outlook
+      }
+    }
+}
+
+// A list of moves, of any length.
+pub spec data Way<State: Key + Copy + Owned> { moves: List<Move<State>> }
+
+// The moves are legal, and stop at the first state that isn't inside.
+pub spec fn is_way_out<State: Key + Copy + Owned>(
+  world: any World of State,
+  inside: [State],
+  start: State,
+  moves: [Move<State>],
+) -> Bool {
+  first = moves.first() else return not inside.has(start)
+  inside.has(start)
+    and world.moves(start).has(first)
+    and is_way_out(world, inside, first.to, moves[1..])
+}
+
+pub spec fn end_of<State: Key + Copy + Owned>(start: State, moves: [Move<State>]) -> State {
+  moves.last()?.to else start
+}
+
+// How far a goal looks by these moves: the most, at any state on the way, of the cost to get there
+// plus its estimate. It's none if one of them is unreachable.
+pub spec fn Learned.outlook(
+  self,
+  world: any World of State,
+  start: State,
+  moves: [Move<State>],
+) -> Int? {
+  :about(distance) = @estimate(world, start) else return none
+  first = moves.first() else return distance
+  rest = try @outlook(world, first.to, moves[1..])
+  max(Int(distance), first.cost + rest)
+}
 
 // That many moves at the dearest cost, plus the highest estimate, wouldn't fit in an Int.
 pub spec fn Learned.may_overflow(self, world: any World of State, moves: Int) -> Bool {

@@ -3,7 +3,7 @@
 part proofs/routes
 
 import ./listed { Listed }
-import ./lookahead { moves_from }
+import ./lookahead { explore, moves_from }
 import ./movenow { Bounds, Decision, Learned, Limit, Move }
 
 pub type Route = List<Move<Int>>
@@ -30,6 +30,19 @@ pub fn decide(
   claim if succeeds { (result is :at_goal) == world.is_goal(here) }
   claim if succeeds and result is :go(plan) {
     1 <= plan.steps.size <= max_steps and learned.are_best_moves(world, here, plan.steps)
+  }
+
+  // The steps lead toward the target, and that's the most promising frontier state.
+  claim if succeeds and result is :go(plan) {
+    explore(world, old learned, here, allowance) returns seen
+      and learned.heads_for_best_target(
+        old learned,
+        world,
+        seen.expanded_states(),
+        here,
+        max_steps,
+        plan,
+      )
   }
 
   // No estimate falls.

@@ -20,10 +20,15 @@ pub spec fn is_justified(nodes: [Node], links: [Link], corrected: [Corrected], n
     and nodes[best.target].estimate is :about(_)
     and links[best.link].from == n
     and corrected[links[best.link].to].estimate is :about(rest)
-    and links[best.link].cost + rest <= best.distance
+    and links[best.link].cost + rest == best.distance
+    and best.target == target_of(corrected, links[best.link].to)
     and nodes[n].estimate is :about(floor)
     and estimate is :about(distance)
     and distance == max(floor, best.distance)
+}
+
+pub spec fn target_of(corrected: [Corrected], node: Int) -> Int {
+  if corrected[node].best is some(best) { best.target } else { node }
 }
 
 pub spec fn is_considered(corrected: [Corrected], link: Link) -> Bool {
@@ -51,6 +56,13 @@ spec fn is_waiting(waiting: [Entry], corrected: [Corrected], node: Int) -> Bool 
 
 spec fn is_within(corrected: [Corrected], node: Int, reached: Int) -> Bool {
   corrected[node].estimate is :about(distance) and distance <= reached
+}
+
+// Each choice leads to a node whose own choice is final, so its target can't go out of date.
+spec fn rests_on_final(links: [Link], corrected: [Corrected], reached: Int) -> Bool {
+  every node in corrected {
+    if node.best is some(best) { is_within(corrected, links[best.link].to, reached) }
+  }
 }
 
 // No entry is nearer than the search has reached, or than its node's estimate.
@@ -108,4 +120,20 @@ proof fn only_expanded_choose(nodes: [Node], corrected: [Corrected]) {
   require corrected.size == nodes.size
   require every n in 0..nodes.size { corrected[n].best is none or nodes[n].kind is :expanded }
   claim count_chosen(corrected) <= nodes.count(node => node.kind is :expanded)
+}
+
+proof fn others_stay_justified(
+  nodes: [Node],
+  links: [Link],
+  earlier: [Corrected],
+  later: [Corrected],
+  changed: Size,
+  reached: Int,
+) {
+  require earlier.size == nodes.size, later.size == nodes.size, changed < nodes.size
+  require every link in links { link.to < nodes.size }
+  require every n in 0..nodes.size { is_justified(nodes, links, earlier, n) }
+  require rests_on_final(links, earlier, reached), not is_within(earlier, changed, reached)
+  require every n in 0..nodes.size { n == changed or identical(later[n], earlier[n]) }
+  claim every n in 0..nodes.size { n == changed or is_justified(nodes, links, later, n) }
 }

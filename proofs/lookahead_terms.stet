@@ -5,6 +5,18 @@ pub spec fn Neighborhood.begins_at(self, start: State) -> Bool {
   @states.size > 0 and @states.key_at(0) == start
 }
 
+pub spec fn Neighborhood.expanded_states(self) -> [State] {
+  claim @has_expanded(result)
+
+  @states.keys().filter(state => @states.position(state) is some(n) and @nodes[n].kind is :expanded)
+}
+
+// Its expanded nodes are just the states `inside`.
+pub spec fn Neighborhood.has_expanded(self, inside: [State]) -> Bool {
+  (every state in inside { @states.has(state) })
+    and every n, node in @nodes { (node.kind is :expanded) == inside.has(@states.key_at(n)) }
+}
+
 // The nodes say what the world and the table do, and the links are just the expanded states' moves.
 pub spec fn Neighborhood.mirrors(self, world: any World of State, learned: Learned<State>) -> Bool {
   @has_true_nodes(world, learned) and @has_only_moves(world) and @has_all_moves(world)
