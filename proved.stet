@@ -4,7 +4,7 @@ part proofs/routes
 
 import ./listed { Listed }
 import ./lookahead { explore, moves_from }
-import ./movenow { Bounds, Decision, Learned, Limit, Move }
+import ./movenow { Bounds, Decision, Learned, Limit, Move, end_of, is_way_out }
 
 pub type Route = List<Move<Int>>
 
@@ -51,6 +51,7 @@ pub fn decide(
   }
 
   claim if is_admissible(old learned, world) { is_admissible(learned, world) }
+  claim if is_consistent(old learned, world) { is_consistent(learned, world) }
   claim if loses_no_route(old learned, world) { loses_no_route(learned, world) }
   claim if loses_no_route(old learned, world) and succeeds and result is :no_route {
     every route: Route { not reaches_goal(world, here, route) }
@@ -92,7 +93,7 @@ pub fn new_table(_world: Listed) -> Learned<Int> {
   Learned.new()
 }
 
-// They still hold if moves vanish or get dearer between calls.
+// A table stays low enough, and loses no route, if moves vanish or get dearer between calls.
 pub proof fn table_outlasts_harder_moves(learned: Learned<Int>, earlier: Listed, later: Listed) {
   require is_no_easier(later, earlier)
   claim if is_admissible(learned, earlier) { is_admissible(learned, later) }
@@ -102,6 +103,35 @@ pub proof fn table_outlasts_harder_moves(learned: Learned<Int>, earlier: Listed,
     every route: Route { allows_later_route(learned, earlier, later, start, route) }
   } by {
     along_later_route(learned, earlier, later, start, route)
+  }
+}
+
+// With consistent estimates, "most promising" has its usual meaning: the least cost plus estimate.
+pub proof fn outlook_is_cost_plus_estimate(
+  learned: Learned<Int>,
+  world: Listed,
+  inside: [Int],
+  start: Int,
+  route: [Move<Int>],
+) {
+  require is_consistent(learned, world), is_way_out(world, inside, start, route)
+  claim match learned.estimate(world, end_of(start, route)) {
+    :about(left) =>
+      learned.outlook(world, start, route) is some(outlook) and outlook == cost_of(route) + left
+    :unreachable => learned.outlook(world, start, route) is none
+  }
+
+  if route.first() is some(first) {
+    outlook_is_cost_plus_estimate(learned, world, inside, first.to, route[1..])
+  }
+}
+
+// No move lowers an estimate by more than it costs.
+pub spec fn is_consistent(learned: Learned<Int>, world: Listed) -> Bool {
+  every state: Int {
+    every move in world.moves(state) {
+      learned.estimate(world, state).is_at_most_sum(move.cost, learned.estimate(world, move.to))
+    }
   }
 }
 
