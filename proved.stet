@@ -1,10 +1,10 @@
 // Generic code is proved for the types that it's given, so this gives it a world that can be any
 // finite graph.
-part proofs/routes
+part proofs/routes, proofs/arrival
 
 import ./listed { Listed }
 import ./lookahead { explore, moves_from }
-import ./movenow { Bounds, Decision, Learned, Limit, Move, end_of, is_way_out }
+import ./movenow { Bounds, Decision, Distance, Learned, Limit, Move, end_of, is_way_out }
 
 pub type Route = List<Move<Int>>
 
@@ -84,6 +84,11 @@ pub fn decide_watched(
 pub fn new_table(_world: Listed) -> Learned<Int> {
   claim loses_no_route(result, _world)
   claim if guesses_low(_world) { is_admissible(result, _world) }
+  claim every highest: Distance {
+    if every state: Int { _world.estimate(state) <= highest } {
+      is_high_by_at_most(result, _world, highest)
+    }
+  }
 
   // Estimates start from the user's own.
   claim every state: Int {
@@ -91,6 +96,71 @@ pub fn new_table(_world: Listed) -> Learned<Int> {
   }
 
   Learned.new()
+}
+
+// The agent works its way out of dead ends. Returns whether it arrived in time.
+pub fn travel(
+  edit learned: Learned<Int>,
+  world: Listed,
+  start: Int,
+  allowance: Limit,
+  max_steps: Limit,
+  max_ticks: Size,
+  _region: Region,
+) -> Bool {
+  spec has_no_trap = _region.is_safe(old learned, world) and _region.states.has(start)
+
+  claim if has_no_trap
+      and max_ticks > _region.states.size * (_region.farthest + _region.excess)
+      and succeeds {
+    result
+  }
+
+  var here = start
+  for _tick in 0..max_ticks {
+    invariant if has_no_trap { _region.is_safe(learned, world) and _region.states.has(here) }
+    invariant if has_no_trap { progress(learned, world, _region.states, here) >= _tick }
+
+    spec before = learned
+    decision = learned.decide(world, here, allowance, max_steps)
+    proof excess_is_kept(world, before, learned, _region.excess)
+    :go(plan) = decision else return world.is_goal(here)
+    proof each_call_makes_progress(world, before, learned, _region.states, here, plan.steps)
+    here = plan.steps[plan.steps.size - 1].to
+  }
+
+  proof progress_is_limited(learned, world, _region, here)
+  false
+}
+
+pub data Region { states: List<Int>, farthest: Distance, excess: Distance }
+
+// The agent can't leave these states before it arrives, and each is within `farthest` of a goal. No
+// estimate is more than `excess` too high.
+pub spec fn Region.is_safe(self, learned: Learned<Int>, world: Listed) -> Bool {
+  is_high_by_at_most(learned, world, @excess)
+    and is_closed(world, @states)
+    and every state in @states {
+      any route: Route {
+        reaches_goal(world, state, route) and cost_of(route) <= @farthest
+      }
+    }
+}
+
+pub spec fn is_closed(world: Listed, states: [Int]) -> Bool {
+  every state in states {
+    world.is_goal(state) or every move in world.moves(state) { states.has(move.to) }
+  }
+}
+
+pub spec fn is_high_by_at_most(learned: Learned<Int>, world: Listed, excess: Int) -> Bool {
+  every start: Int {
+    every route: Route {
+      if reaches_goal(world, start, route) {
+        learned.estimate(world, start) is :about(distance) and distance <= cost_of(route) + excess
+      }
+    }
+  }
 }
 
 // A table stays low enough, and loses no route, if moves vanish or get dearer between calls.

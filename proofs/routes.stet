@@ -6,38 +6,50 @@ proof fn correcting_is_safe(world: Listed, before: Learned<Int>, after: Learned<
   claim if is_admissible(before, world) { is_admissible(after, world) }
   claim if loses_no_route(before, world) { loses_no_route(after, world) }
 
-  if not loses_no_route(before, world) { return }
+  excess_is_kept(world, before, after, 0)
+  excess_is_kept(world, before, after, Int.max_value())
+}
+
+proof fn excess_is_kept(
+  world: Listed,
+  before: Learned<Int>,
+  after: Learned<Int>,
+  excess: Distance,
+) {
+  require after.is_correction_of(before, world)
+  claim if is_high_by_at_most(before, world, excess) { is_high_by_at_most(after, world, excess) }
+
+  if not is_high_by_at_most(before, world, excess) { return }
   prove every start: Int {
-    every route: Route { allows_route(world, before, after, start, route) }
+    every route: Route {
+      if reaches_goal(world, start, route) {
+        after.estimate(world, start) is :about(distance) and distance <= cost_of(route) + excess
+      }
+    }
   } by {
-    along_route(world, before, after, start, route)
+    excess_along_route(world, before, after, excess, start, route)
   }
 }
 
-spec fn allows_route(
-  world: Listed,
-  before: Learned<Int>,
-  after: Learned<Int>,
-  start: Int,
-  route: [Move<Int>],
-) -> Bool {
-  not reaches_goal(world, start, route)
-    or (after.estimate(world, start) is :about(distance)
-      and (distance <= cost_of(route) or not is_admissible(before, world)))
-}
-
 // By induction, from the route's goal back to its start.
-proof fn along_route(
+proof fn excess_along_route(
   world: Listed,
   before: Learned<Int>,
   after: Learned<Int>,
+  excess: Distance,
   start: Int,
   route: [Move<Int>],
 ) {
-  require after.is_correction_of(before, world), loses_no_route(before, world)
-  claim allows_route(world, before, after, start, route)
+  require after.is_correction_of(before, world), is_high_by_at_most(before, world, excess)
+  claim if reaches_goal(world, start, route) {
+    after.estimate(world, start) is :about(distance) and distance <= cost_of(route) + excess
+  }
 
-  if route.first() is some(first) { along_route(world, before, after, first.to, route[1..]) }
+  prove after.corrects(before, world, start)
+
+  if route.first() is some(first) {
+    excess_along_route(world, before, after, excess, first.to, route[1..])
+  }
 }
 
 spec fn allows_later_route(

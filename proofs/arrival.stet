@@ -1,0 +1,96 @@
+// Shows that each call adds to a total that has a limit, so a trip can't go on for ever.
+part of proved
+
+spec fn height(learned: Learned<Int>, world: Listed, state: Int) -> Int {
+  if learned.estimate(world, state) is :about(distance) { distance } else { 0 }
+}
+
+spec fn total_height(learned: Learned<Int>, world: Listed, states: [Int]) -> Int {
+  claim result >= 0 and every state in states { height(learned, world, state) <= result }
+
+  first = states.first() else return 0
+  height(learned, world, first) + total_height(learned, world, states[1..])
+}
+
+// The estimates of all the states but the agent's own. None falls, and the agent moves downhill.
+spec fn progress(learned: Learned<Int>, world: Listed, states: [Int], here: Int) -> Int {
+  total_height(learned, world, states) - height(learned, world, here)
+}
+
+spec fn has_estimates(learned: Learned<Int>, world: Listed, states: [Int]) -> Bool {
+  every state in states { learned.estimate(world, state) is :about(_) }
+}
+
+proof fn each_call_makes_progress(
+  world: Listed,
+  before: Learned<Int>,
+  after: Learned<Int>,
+  states: [Int],
+  here: Int,
+  steps: [Move<Int>],
+) {
+  require after.is_correction_of(before, world),
+    after.are_best_moves(world, here, steps),
+    steps.size > 0
+  claim if has_estimates(after, world, states) and states.has(here) {
+    progress(after, world, states, steps[steps.size - 1].to) > progress(before, world, states, here)
+  }
+
+  claim if is_closed(world, states) and states.has(here) { states.has(steps[steps.size - 1].to) }
+
+  steps_go_downhill(after, world, states, here, steps, steps.size - 1)
+  if has_estimates(after, world, states) { total_rises(world, before, after, states, here) }
+}
+
+proof fn steps_go_downhill(
+  learned: Learned<Int>,
+  world: Listed,
+  states: [Int],
+  here: Int,
+  steps: [Move<Int>],
+  n: Int,
+) {
+  require learned.are_best_moves(world, here, steps), 0 <= n < steps.size
+  claim height(learned, world, steps[n].to) < height(learned, world, here)
+  claim if is_closed(world, states) and states.has(here) { states.has(steps[n].to) }
+
+  if n > 0 {
+    steps_go_downhill(learned, world, states, here, steps, n - 1)
+  }
+}
+
+proof fn total_rises(
+  world: Listed,
+  before: Learned<Int>,
+  after: Learned<Int>,
+  states: [Int],
+  here: Int,
+) {
+  require after.is_correction_of(before, world), has_estimates(after, world, states)
+  claim total_height(after, world, states) >= total_height(before, world, states)
+  claim if states.has(here) {
+    progress(after, world, states, here) >= progress(before, world, states, here)
+  }
+
+  first = states.first() else return
+  prove after.corrects(before, world, first)
+  total_rises(world, before, after, states[1..], here)
+}
+
+proof fn progress_is_limited(learned: Learned<Int>, world: Listed, region: Region, here: Int) {
+  claim if region.is_safe(learned, world) {
+    progress(learned, world, region.states, here)
+      <= region.states.size * (region.farthest + region.excess)
+  }
+
+  if region.is_safe(learned, world) {
+    total_is_limited(learned, world, region.states, region.farthest + region.excess)
+  }
+}
+
+proof fn total_is_limited(learned: Learned<Int>, world: Listed, states: [Int], most: Int) {
+  require every state in states { height(learned, world, state) <= most }
+  claim total_height(learned, world, states) <= states.size * most
+
+  if states.size > 0 { total_is_limited(learned, world, states[1..], most) }
+}
