@@ -130,7 +130,6 @@ pub fn Learned.decide(
   first = corrected[0].best else return :no_route
   path = learning.best_links(area.links, corrected, max_steps)
   steps = path.map(link => Move<State> { to: area.states.key_at(link.to), cost: link.cost })
-  proof best_links_are_best_moves(world, old self, self, area, corrected, path, steps)
   expanded = lookahead.count_expanded(area.nodes)
   plan = Plan { steps, target: area.states.key_at(first.target), expanded }
   proof plan_heads_for_best_target(

@@ -82,15 +82,4 @@ proof fn progress_is_limited(learned: Learned<Int>, world: Listed, region: Regio
     progress(learned, world, region.states, here)
       <= region.states.size * (region.farthest + region.excess)
   }
-
-  if region.is_safe(learned, world) {
-    total_is_limited(learned, world, region.states, region.farthest + region.excess)
-  }
-}
-
-proof fn total_is_limited(learned: Learned<Int>, world: Listed, states: [Int], most: Int) {
-  require every state in states { height(learned, world, state) <= most }
-  claim total_height(learned, world, states) <= states.size * most
-
-  if states.size > 0 { total_is_limited(learned, world, states[1..], most) }
 }

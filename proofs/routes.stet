@@ -45,8 +45,6 @@ proof fn excess_along_route(
     after.estimate(world, start) is :about(distance) and distance <= cost_of(route) + excess
   }
 
-  prove after.corrects(before, world, start)
-
   if route.first() is some(first) {
     excess_along_route(world, before, after, excess, first.to, route[1..])
   }

@@ -43,26 +43,3 @@ proof fn learning_corrects<State: Key + Copy + Owned>(
   require after.agrees_with(world, area, corrected)
   claim after.is_correction_of(before, world)
 }
-
-proof fn best_links_are_best_moves<State: Key + Copy + Owned>(
-  world: any World of State,
-  before: Learned<State>,
-  after: Learned<State>,
-  area: Neighborhood<State>,
-  corrected: [Corrected],
-  path: [lookahead.Link],
-  steps: [Move<State>],
-) {
-  require area.mirrors(world, before), learning.is_solution(area.nodes, area.links, corrected)
-  require after.agrees_with(world, area, corrected), area.states.size > 0
-  require learning.is_best_path(area.links, corrected, path), steps.size == path.size
-  require every n, link in path {
-    steps[n].to == area.states.key_at(link.to) and steps[n].cost == link.cost
-  }
-
-  claim after.are_best_moves(world, area.states.key_at(0), steps)
-
-  prove every n, step in steps {
-    after.is_best_move(world, area.states.key_at(learning.node_before(path, n)), step)
-  }
-}

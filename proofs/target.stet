@@ -60,7 +60,6 @@ proof fn chosen_way_is_best<State: Key + Copy + Owned>(
   best = corrected[node].best else return
   link = area.links[best.link]
   chosen_way_is_best(world, before, after, area, corrected, inside, link.to)
-  prove moves.size > 0 and moves[1..] == chosen_way(area, corrected, link.to)
   prove moves[0].to == area.states.key_at(link.to) and moves[0].cost == link.cost
   prove after.is_best_move(world, start, moves[0])
 }
@@ -111,8 +110,6 @@ proof fn path_begins_chosen_way<State: Key + Copy + Owned>(
 
   if count == 0 { return }
   path_begins_chosen_way(area, corrected, path, steps, count - 1)
-  prove chosen_way(area, corrected, learning.node_before(path, count - 1))
-    == [steps[count - 1]] + chosen_way(area, corrected, path[count - 1].to)
 }
 
 proof fn plan_heads_for_best_target<State: Key + Copy + Owned>(
@@ -138,10 +135,8 @@ proof fn plan_heads_for_best_target<State: Key + Copy + Owned>(
   claim after.heads_for_best_target(before, world, inside, area.states.key_at(0), max_steps, plan)
 
   here = area.states.key_at(0)
-  way = Way<State> { moves: chosen_way(area, corrected, 0) }
   chosen_way_is_best(world, before, after, area, corrected, inside, 0)
   path_begins_chosen_way(area, corrected, path, plan.steps, path.size)
-  prove plan.steps.is_prefix_of(way.moves) and plan.steps.size == min(way.moves.size, max_steps)
   prove every other: Way<State> {
     if is_way_out(world, inside, here, other.moves)
         and before.outlook(world, here, other.moves) is some(outlook) {
