@@ -11,6 +11,8 @@
   the trip.
 - **Must an agent arrive in an endless world?** Here it needn't. Each call keeps rules 1 to 6, but
   unexplored ground can look better than the way back for ever.
+- **Should a huge cost stop an agent that has a cheap way to go?** Here a call fails with `Overflow`
+  if any sum in its neighborhood is too large, even on a move that it wouldn't have chosen.
 
 ## Rules that must always hold
 1. No call expands more states than its allowance.
@@ -21,6 +23,9 @@
 6. The agent is never told that there's no route when there is one.
 7. The agent works its way out of dead ends: in a finite world where a goal can always still be
    reached, it arrives, however poor the estimates and however small the allowance.
+8. Every call ends without a panic, and only fails if a sum of costs and an estimate is too large
+   for an Int. A call that fails changes nothing.
+9. Rules 5 and 6 still hold if moves vanish or get dearer between calls.
 
 ## Other rules
 - A goal's estimate is 0, whatever the user's function says, and a goal is never expanded.
