@@ -100,7 +100,8 @@ pub fn correct(nodes: [Node], links: [Link]) -> List<Corrected> {
 }
 
 // Skips the entries of nodes that have no links left to follow back, such as one that was left
-// behind when a shorter way was found.
+// behind when a shorter way was found. This and `is_better` are inline so that their indexes are
+// proved from what `correct` knows.
 inline fn pop_nearest(edit waiting: Heap<Entry>, last: [Size?]) -> Entry? {
   spec before = (old waiting).items()
 

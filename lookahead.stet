@@ -65,6 +65,7 @@ pub fn explore<State: Key + Copy + Owned>(
     invariant _expanded > 0 or area.nodes.size == 1
     invariant _expanded > 0 or queue.has(0) or area.nodes[0].estimate is :unreachable
 
+    // A goal is the only kind of waiting state that can't be expanded.
     next = queue.pop() else break
     if not area.nodes[next.node].can_expand() { break }
 
