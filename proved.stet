@@ -98,7 +98,7 @@ pub fn new_table(_world: Listed) -> Learned<Int> {
   Learned.new()
 }
 
-// The agent works its way out of dead ends. Returns whether it arrived in time.
+// The agent works its way out of dead ends. Returns where it is when it stops.
 pub fn travel(
   edit learned: Learned<Int>,
   world: Listed,
@@ -107,13 +107,13 @@ pub fn travel(
   max_steps: Limit,
   max_ticks: Size,
   _region: Region,
-) -> Bool {
+) -> Int {
   spec has_no_trap = _region.is_safe(old learned, world) and _region.states.has(start)
 
   claim if has_no_trap
       and max_ticks > _region.states.size * (_region.farthest + _region.excess)
       and succeeds {
-    result
+    world.is_goal(result)
   }
 
   var here = start
@@ -124,13 +124,13 @@ pub fn travel(
     spec before = learned
     decision = learned.decide(world, here, allowance, max_steps)
     proof excess_is_kept(world, before, learned, _region.excess)
-    :go(plan) = decision else return world.is_goal(here)
+    :go(plan) = decision else return here
     proof each_call_makes_progress(world, before, learned, _region.states, here, plan.steps)
     here = plan.steps[plan.steps.size - 1].to
   }
 
   proof progress_is_limited(learned, world, _region, here)
-  false
+  here
 }
 
 pub data Region { states: List<Int>, farthest: Distance, excess: Distance }
