@@ -105,6 +105,17 @@ test "a sum can also overflow while estimates are corrected, but only past the l
   expect stops(learned.decide(one_way(roads, goals: [], guesses: [0, 1]), 0, 1)) == [1]
 }
 
+test "a huge cost or estimate doesn't stop an agent that has a cheap way to go" {
+  most = Cost(Int.max_value())
+  world = each(
+    one_way([(0, 1, 1), (0, 2, 1)], goals: [1], guesses: [1, 0, most]),  // A pit, honestly guessed.
+    one_way([(0, 1, 1), (0, 2, most), (2, 1, 1)], goals: [1], guesses: [1, 0, 1]),  // A wall.
+    one_way([(0, 1, 1), (0, 0, most)], goals: [1]),  // Waiting for ever.
+  )
+  var learned = Learned<Int>.new()
+  expect stops(learned.decide(world, 0, each(1, 9))) == [1]
+}
+
 test "a table can be saved, and carries on where it left off" {
   world = one_way([(0, 1, 1), (0, 2, 2), (2, 3, 4)], goals: [3])
   var learned = Learned<Int>.new()
