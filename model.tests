@@ -6,13 +6,20 @@ import ./movenow { Move }
 // Stands for "unreachable". It's far beyond any distance in a sample.
 pub const endless = 1_000_000
 
-// The states that a call should expand, in order.
-pub fn expansions(world: Listed, estimates: [Int], here: Int, allowance: Int) -> List<Int> {
+// The states that a call should expand, in order, if it can only count up to `most`.
+pub fn expansions(
+  world: Listed,
+  estimates: [Int],
+  here: Int,
+  allowance: Int,
+  most: Int = endless - 1,
+) -> List<Int> {
   var found: List<Int> = [here], inside = List<Int>()
   var traveled = List.filled(estimates.size, endless)
   traveled[here] = 0
   while inside.size < allowance {
-    waiting = found.filter(state => not inside.has(state) and estimates[state] < endless)
+    waiting =
+      found.filter(state => not inside.has(state) and traveled[state] + estimates[state] <= most)
     next =
       waiting.min_by(state => (traveled[state] + estimates[state], -traveled[state])) else break
     if world.is_goal(next) { break }

@@ -105,6 +105,7 @@ pub fn Learned.decide(
   claim lookahead.moves_from.calls.size <= allowance
   claim if succeeds and result is :go(plan) { plan.expanded == lookahead.moves_from.calls.size }
   claim if fails { identical(self, old self) }
+  claim if fails { @looks_too_far(world, here) }
   claim if fails { @may_overflow(world, lookahead.moves_from.calls.size + 1) }
   claim @is_correction_of(old self, world)
   claim if succeeds { (result is :at_goal) == world.is_goal(here) }
@@ -220,6 +221,25 @@ pub spec fn Learned.outlook(
   first = moves.first() else return distance
   rest = try @outlook(world, first.to, moves[1..])
   max(Int(distance), first.cost + rest)
+}
+
+pub spec fn reaches_goal<State: Key + Copy + Owned>(
+  world: any World of State,
+  start: State,
+  route: [Move<State>],
+) -> Bool {
+  first = route.first() else return world.is_goal(start)
+  world.moves(start).has(first) and reaches_goal(world, first.to, route[1..])
+}
+
+// Every route to a goal looks longer than an Int can hold.
+pub spec fn Learned.looks_too_far(self, world: any World of State, start: State) -> Bool {
+  every way: Way<State> {
+    if reaches_goal(world, start, way.moves)
+        and @outlook(world, start, way.moves) is some(outlook) {
+      outlook > Int.max_value()
+    }
+  }
 }
 
 // That many moves at the dearest cost, plus the highest estimate, wouldn't fit in an Int.

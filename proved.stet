@@ -4,7 +4,9 @@ part proofs/routes, proofs/arrival
 
 import ./listed { Listed }
 import ./lookahead { explore, moves_from }
-import ./movenow { Bounds, Decision, Distance, Learned, Limit, Move, end_of, is_way_out }
+import ./movenow {
+  Bounds, Decision, Distance, Learned, Limit, Move, end_of, is_way_out, reaches_goal,
+}
 
 pub type Route = List<Move<Int>>
 
@@ -19,7 +21,10 @@ pub fn decide(
   claim never panics
   claim if fails { identical(learned, old learned) }
 
-  // A call only fails if its sums could be too large.
+  // Huge numbers elsewhere never stop an agent that has a route whose own numbers fit.
+  claim if fails { (old learned).looks_too_far(world, here) }
+
+  // Even with no route, a call only fails if its sums could be too large.
   claim every most: Bounds {
     if (old learned).is_within(world, most)
         and (allowance + 1) * most.cost + most.estimate <= Int.max_value() {
@@ -214,11 +219,6 @@ pub spec fn is_no_easier(later: Listed, earlier: Listed) -> Bool {
         any was in earlier.moves(state) { was.to == move.to and was.cost <= move.cost }
       }
   }
-}
-
-pub spec fn reaches_goal(world: Listed, start: Int, route: [Move<Int>]) -> Bool {
-  first = route.first() else return world.is_goal(start)
-  world.moves(start).has(first) and reaches_goal(world, first.to, route[1..])
 }
 
 pub spec fn cost_of(route: [Move<Int>]) -> Int { route.sum(move => move.cost) }

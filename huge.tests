@@ -1,0 +1,75 @@
+// Checks calls whose sums come near the largest Int, or pass it. The package gets a small world
+// with its numbers multiplied up, and the model gets the small world, where every sum is exact.
+import random
+import ./listed { Listed }
+import ./model { endless }
+import ./movenow { Cost, Distance, Learned, Move, Plan, World }
+import ./samples { Guesses, sample }
+
+// `most` in the small world is the largest Int in this one, and a higher guess is cut down to it.
+type Magnified { world: Listed, most: Int } where most > 0 and Int.max_value() % most == 0
+
+fn Magnified.unit(self) -> Int { Int.max_value() / @most }
+
+fn Magnified.enlarge(self, move: Move<Int>) -> Move<Int> {
+  Move { to: move.to, cost: Cost(move.cost * @unit()) }
+}
+
+Magnified is World {
+  State = Int
+
+  fn moves(self, state: Int) -> List<Move<Int>> { @world.moves(state).map(move => @enlarge(move)) }
+  fn is_goal(self, state: Int) -> Bool { @world.is_goal(state) }
+  fn estimate(self, state: Int) -> Distance { min(Int(@world.estimate(state)), @most) * @unit() }
+}
+
+// A table's estimates, at the small world's scale.
+fn Magnified.estimates(self, learned: Learned<Int>, size: Size) -> List<Int> {
+  List.filled_by(size, state => {
+    :about(distance) = learned.estimate(self, state) else return endless
+    expect distance % @unit() == 0
+    distance / @unit()
+  })
+}
+
+fn check_call(huge: Magnified, size: Size, edit learned: Learned<Int>, edit rng: random.Rng) {
+  (here, allowance, max_steps) = (rng.below(size), 1 + rng.below(9), 1 + rng.below(5))
+  before = huge.estimates(learned, size)
+  inside = model.expansions(huge.world, before, here, allowance, huge.most)
+  exact = model.corrected(huge.world, before, inside)
+  is_too_far = huge.most < exact[here] < endless
+
+  decision = learned.decide(huge, here, allowance, max_steps) catch _ {
+    expect is_too_far and huge.estimates(learned, size) == before
+    return
+  }
+
+  expect not is_too_far
+  capped =
+    exact.map(distance => if distance == endless { endless } else { min(distance, huge.most) })
+  expect huge.estimates(learned, size) == capped
+
+  if exact[here] == endless {
+    expect decision == :no_route
+  } else if huge.world.is_goal(here) {
+    expect decision == :at_goal
+  } else {
+    route = model.route(huge.world, exact, inside, here)
+    steps = route.first_items(max_steps).map(move => huge.enlarge(move))
+    expect decision == :go(Plan { steps, target: route[route.size - 1].to, expanded: inside.size })
+  }
+}
+
+test "a call plans as if sums had no limit, and fails just when its best way is too far" (
+  seed: u32,
+) {
+  (guesses, most) = (each(Guesses.all), each(7, 49))
+  var rng = random.new(seed)
+  for _ in 0..10 {
+    drawn = sample(edit rng, guesses, is_safe: false)
+    var learned = Learned<Int>.new()
+    for _ in 0..8 {
+      check_call(Magnified { world: drawn.world, most }, drawn.truth.size, edit learned, edit rng)
+    }
+  }
+}
