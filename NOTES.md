@@ -11,8 +11,6 @@
   the trip.
 - **Must an agent arrive in an endless world?** Here it needn't. Each call keeps rules 1 to 6, but
   unexplored ground can look better than the way back for ever.
-- **Should a huge cost stop an agent that has a cheap way to go?** Here a call fails with `Overflow`
-  if any sum in its neighborhood is too large, even on a move that it wouldn't have chosen.
 
 ## Rules that must always hold
 1. No call expands more states than its allowance.
@@ -22,9 +20,9 @@
 5. A learned estimate never exceeds the true distance, if the user's estimates didn't.
 6. The agent is never told that there's no route when there is one.
 7. The agent works its way out of dead ends: in a finite world where a goal can always still be
-   reached, it arrives, however poor the estimates and however small the allowance.
-8. Every call ends without a panic, and only fails if a sum of costs and an estimate is too large
-   for an Int. A call that fails changes nothing.
+   reached, it arrives, however poor the estimates and however small the allowance, unless a call fails.
+8. Every call ends without a panic, and only fails if even its best way onward looks longer than an
+   Int can hold. A call that fails changes nothing.
 9. Rules 5 and 6 still hold if moves vanish or get dearer between calls.
 
 ## Other rules
@@ -33,6 +31,8 @@
   one that's further along, and then to the one that was found first. A state is expanded only once,
   so a cheaper way to it that turns up later doesn't move up the states beyond it.
 - The lookahead stops early when a goal is the next state that it would expand.
+- A state whose cost so far plus estimate doesn't fit in an Int isn't expanded. An estimate that
+  would rise past the largest Int stops there.
 - Between moves that look equally good, one that leads toward a goal wins, then one whose target has
   the lower estimate, and then the one that the world listed first.
 - A plan stops at the frontier, even if `max_steps` would allow more.

@@ -1,11 +1,19 @@
 // Corrects the estimates inside a neighborhood, by Dijkstra's algorithm from its edge inward.
 part proofs/learning_terms
 
-import ./lookahead { Link, Node, add, are_linked, count_expanded }
+import ./lookahead { Link, Node, are_linked, count_expanded }
 import ./movenow { Bounds, Distance, Estimate, Limit }
 
-// `best` is none at the neighborhood's edge, and where there's no way out.
+// An estimate stops here, so it's still no more than the truth if a way is too long for an Int.
+const largest_estimate: Distance = Int.max_value()
+
+// `best` is none at the neighborhood's edge, and where there's no way out that fits in an Int.
 pub data Corrected { estimate: Estimate, best: Choice? = none }
+
+// Whether an expanded node has a way out, but only ones that are too long.
+pub fn Corrected.is_too_far(self) -> Bool {
+  @best is none and @estimate == :about(largest_estimate)
+}
 
 // A link out of a node, its cost plus the estimate at its end, and the edge node it leads toward.
 pub data Choice { link: Size, distance: Distance, target: Size }
@@ -16,21 +24,20 @@ type Entry { distance: Distance, node: Size }
 pub fn correct(nodes: [Node], links: [Link]) -> List<Corrected> {
   require are_linked(nodes, links)
   claim terminates
-  claim if succeeds { result.size == nodes.size and are_in_range(links, result) }
-  claim if fails {
-    every most: Bounds {
-      if are_within(nodes, links, most) { most.sum_of(count_expanded(nodes) + 1) > Int.max_value() }
-    }
+  claim result.size == nodes.size and are_in_range(links, result)
+  claim is_solution(nodes, links, result)
+  claim every most: Bounds {
+    if must_fit(nodes, links, most) { is_nothing_too_far(nodes, result) }
   }
-
-  claim if succeeds { is_solution(nodes, links, result) }
 
   var incoming = Incoming.of(links, nodes.size)
   var corrected = List<Corrected>(), waiting = Heap<Entry>()
   for number, node in nodes {
     invariant is_in_order(waiting.items(), corrected, 0)
     invariant every n in 0..number {
-      corrected[n].best is none and is_justified(nodes, links, corrected, n)
+      corrected[n].best is none
+        and is_justified(nodes, links, corrected, n)
+        and (nodes[n].kind is not :expanded or corrected[n].estimate is :unreachable)
     }
 
     invariant every n in 0..number {
@@ -81,7 +88,19 @@ pub fn correct(nodes: [Node], links: [Link]) -> List<Corrected> {
       from = links[link].from
       :about(floor) = nodes[from].estimate else panic("an unreachable state is never expanded")
       proof only_expanded_choose(nodes, corrected)
-      choice = Choice { link, distance: add(links[link].cost, next.distance), target }
+      spec earlier = corrected
+      through = links[link].cost.checked_add(next.distance) else {
+        // This way is too long to choose, but it shows that the node isn't cut off.
+        if corrected[from].estimate is :unreachable {
+          waiting.push(Entry { distance: largest_estimate, node: from }, is_nearer)
+          corrected[from] = Corrected { estimate: :about(largest_estimate) }
+          proof others_stay_justified(nodes, links, earlier, corrected, from, reached)
+        }
+
+        continue
+      }
+
+      choice = Choice { link, distance: through, target }
       if corrected[from].best is some(best) and not is_better(choice, best, nodes) { continue }
 
       // Guesses can disagree, so the way out may look shorter than the old estimate.
@@ -90,7 +109,6 @@ pub fn correct(nodes: [Node], links: [Link]) -> List<Corrected> {
         waiting.push(Entry { distance, node: from }, is_nearer)
       }
 
-      spec earlier = corrected
       corrected[from] = Corrected { estimate: :about(distance), best: choice }
       proof others_stay_justified(nodes, links, earlier, corrected, from, reached)
     }

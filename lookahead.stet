@@ -1,9 +1,10 @@
 // Explores the neighborhood of a state by A*, until the allowance is spent or a goal comes first.
+// A state that looks farther than an Int can hold is left at the frontier.
 //
 // States are numbered as they're found, from 0 for the start, so that later work needn't hash them.
 part proofs/lookahead_terms
 
-import ./movenow { Bounds, Cost, Distance, Estimate, Learned, Limit, Move, Overflow, World }
+import ./movenow { Cost, Distance, Estimate, Learned, Limit, Move, World }
 
 // A goal is never expanded, so it's always at the edge of a neighborhood.
 pub type Kind = expanded | frontier | goal
@@ -29,19 +30,14 @@ pub fn explore<State: Key + Copy + Owned>(
 ) -> Neighborhood<State> {
   claim terminates
   claim moves_from.calls.size <= allowance
-  claim if fails { learned.may_overflow(world, moves_from.calls.size) }
-  claim if succeeds { count_expanded(result.nodes) == moves_from.calls.size }
-  claim if succeeds {
-    every n, node in result.nodes {
-      (node.kind is :expanded) == (moves_from<State>(_, result.states.key_at(n)) called)
-    }
+  claim count_expanded(result.nodes) == moves_from.calls.size
+  claim every n, node in result.nodes {
+    (node.kind is :expanded) == (moves_from<State>(_, result.states.key_at(n)) called)
   }
 
-  claim if succeeds { result.nodes.size > 0 }
-  claim if succeeds { result.mirrors(world, learned) and result.begins_at(start) }
-  claim if succeeds {
-    result.nodes[0].kind is not :frontier or result.nodes[0].estimate is :unreachable
-  }
+  claim result.nodes.size > 0
+  claim result.mirrors(world, learned) and result.begins_at(start)
+  claim result.nodes[0].kind is not :frontier or result.nodes[0].estimate is :unreachable
 
   var area = Neighborhood<State> { states: Map() }, queue = Queue {}
   first = area.number(world, learned, start)
@@ -57,10 +53,6 @@ pub fn explore<State: Key + Copy + Owned>(
     invariant area.nodes.size > 0 and queue.cheapest.size <= area.nodes.size
     invariant area.mirrors(world, learned) and area.begins_at(start)
     invariant queue.has_only_open(area.nodes)
-    invariant every most: Bounds {
-      if learned.is_within(world, most) { queue.is_within(_expanded * most.cost) }
-    }
-
     invariant (area.nodes[0].kind is :expanded) == (_expanded > 0)
     invariant _expanded > 0 or area.nodes.size == 1
     invariant _expanded > 0 or queue.has(0) or area.nodes[0].estimate is :unreachable
@@ -74,14 +66,11 @@ pub fn explore<State: Key + Copy + Owned>(
     for link in area.links[known..] {
       invariant queue.cheapest.size <= area.nodes.size
       invariant queue.has_only_open(area.nodes)
-      invariant every most: Bounds {
-        if learned.is_within(world, most) { queue.is_within((_expanded + 1) * most.cost) }
-      }
 
       // Expanding a state again when a cheaper way to it turns up would add no link.
       node = area.nodes[link.to]
-      if node.kind is not :expanded {
-        queue.offer(link.to, add(next.traveled, link.cost), node.estimate)
+      if node.kind is not :expanded and next.traveled.checked_add(link.cost) is some(traveled) {
+        queue.offer(link.to, traveled, node.estimate)
       }
     }
   }
@@ -157,8 +146,6 @@ pub fn are_linked(nodes: [Node], links: [Link]) -> Bool {
 
 pub fn count_expanded(nodes: [Node]) -> Size { nodes.count(node => node.kind is :expanded) }
 
-pub fn add(a: Distance, b: Distance) -> Distance { a.checked_add(b) else fail Overflow {} }
-
 // The states that are waiting to be expanded, and the cheapest known way to each.
 type Queue { entries: Heap<Entry> = Heap(), cheapest: List<Distance?> = [] }
   claim are_entries_for(@entries.items(), @cheapest)
@@ -169,9 +156,10 @@ fn Queue.offer(edit self, node: Size, traveled: Distance, estimate: Estimate) {
   claim @cheapest.size <= max(old @cheapest.size, node + 1)
 
   :about(left) = estimate else return
+  total = traveled.checked_add(left) else return
   @cheapest.grow_to(node + 1, none)
   if @cheapest[node] is some(known) and known <= traveled { return }
-  @entries.push(Entry { total: add(traveled, left), traveled, node }, comes_first)
+  @entries.push(Entry { total, traveled, node }, comes_first)
   @cheapest[node] = traveled
 }
 

@@ -7,7 +7,7 @@ pub module
 must not panic
 must terminate
 
-part proofs/table, proofs/target
+part proofs/table, proofs/target, proofs/overflow
 
 import ./learning { Corrected }
 import ./lookahead { Neighborhood }
@@ -48,12 +48,12 @@ pub data Plan<State> {
   expanded: Size,            // How much of the allowance was used.
 }
 
-// A sum of costs and an estimate didn't fit in an Int.
+// Even the best way onward has costs and an estimate that add up to more than an Int can hold.
 pub data Overflow {}
 
 Overflow is Shown {
   fn text(self) -> Text {
-    "a route's costs and estimate add up to more than an Int can hold"
+    "even the best route's costs and estimate add up to more than an Int can hold"
   }
 }
 
@@ -118,13 +118,18 @@ pub fn Learned.decide(
   }
 
   claim if succeeds and result is :go(plan) {
-    lookahead.explore(world, old self, here, allowance) returns seen
-      and @heads_for_best_target(old self, world, seen.expanded_states(), here, max_steps, plan)
+    seen = lookahead.explore(world, old self, here, allowance)
+    @heads_for_best_target(old self, world, seen.expanded_states(), here, max_steps, plan)
   }
 
   if world.is_goal(here) { return :at_goal }
   area = lookahead.explore(world, self, here, allowance)
   corrected = learning.correct(area.nodes, area.links)
+  if corrected[0].is_too_far() {
+    proof every_route_looks_too_far(world, self, area, corrected)
+    fail Overflow {}
+  }
+
   @remember(area, corrected)
   proof learning_corrects(world, old self, self, area, corrected)
 

@@ -95,14 +95,23 @@ test "the largest distance is exact, and a larger one fails and teaches nothing"
   expect learned.estimate(world, 0) == :about(most)
 }
 
-test "a sum can also overflow while estimates are corrected, but only past the limit" {
+test "a way that only overflows while estimates are corrected is passed over" {
   // One expansion makes a sum of two moves and a guess: round the loop, and then on to 1.
   half = Int.max_value() / 2
-  roads: List<(Int, Int, Cost)> = [(0, 0, half), (0, 1, half)]
+  guess = Distance(each(1, 2))
+  world = one_way([(0, 0, half), (0, 1, half)], goals: [], guesses: [0, guess])
   var learned = Learned<Int>.new()
-  expect learned.decide(one_way(roads, goals: [], guesses: [0, 2]), 0, 1) fails Overflow {}
-  expect learned.raised.is_empty()
-  expect stops(learned.decide(one_way(roads, goals: [], guesses: [0, 1]), 0, 1)) == [1]
+  expect stops(learned.decide(world, 0, 1)) == [1]
+  expect learned.estimate(world, 0) == :about(half + guess)
+}
+
+test "a state whose only way out is too long gets the largest estimate, and isn't given up on" {
+  most = Int.max_value()
+  world = one_way([(0, 1, 1), (1, 2, 1), (2, 3, most), (0, 3, 9)], goals: [3])
+  var learned = Learned<Int>.new()
+  expect stops(learned.decide(world, 0, 9)) == [3]
+  expect learned.raised == Map.of_pairs([(0, :about(9)), (1, :about(most)), (2, :about(most))])
+  expect learned.decide(world, 1, 9) fails Overflow {}
 }
 
 test "a huge cost or estimate doesn't stop an agent that has a cheap way to go" {

@@ -39,15 +39,8 @@ pub fn decide(
 
   // The steps lead toward the target, and that's the most promising frontier state.
   claim if succeeds and result is :go(plan) {
-    explore(world, old learned, here, allowance) returns seen
-      and learned.heads_for_best_target(
-        old learned,
-        world,
-        seen.expanded_states(),
-        here,
-        max_steps,
-        plan,
-      )
+    seen = explore(world, old learned, here, allowance)
+    learned.heads_for_best_target(old learned, world, seen.expanded_states(), here, max_steps, plan)
   }
 
   // No estimate falls.

@@ -14,6 +14,7 @@ pub spec fn is_justified(nodes: [Node], links: [Link], corrected: [Corrected], n
     return estimate == nodes[n].estimate and corrected[n].best is none
   }
 
+  if corrected[n].is_too_far() { return nodes[n].estimate is :about(_) }
   best = corrected[n].best else return estimate is :unreachable
   best.link < links.size
     and best.target < nodes.size
@@ -33,6 +34,7 @@ pub spec fn target_of(corrected: [Corrected], node: Int) -> Int {
 
 pub spec fn is_considered(corrected: [Corrected], link: Link) -> Bool {
   :about(rest) = corrected[link.to].estimate else return true
+  if link.cost + rest > largest_estimate { return corrected[link.from].estimate is :about(_) }
   corrected[link.from].best is some(best) and best.distance <= link.cost + rest
 }
 
@@ -95,10 +97,17 @@ spec fn is_last_into(links: [Link], node: Int, end: Int, found: Size?) -> Bool {
     and every n in 0..end { links[n].to != node or (found is some(at) and n <= at) }
 }
 
-pub spec fn are_within(nodes: [Node], links: [Link], most: Bounds) -> Bool {
-  (every link in links { link.cost <= most.cost }) and every node in nodes {
-    if node.estimate is :about(distance) { distance <= most.estimate }
-  }
+// The costs and estimates are within the bounds, and those are too low for any sum to overflow.
+pub spec fn must_fit(nodes: [Node], links: [Link], most: Bounds) -> Bool {
+  most.sum_of(count_expanded(nodes) + 1) <= largest_estimate
+    and (every link in links { link.cost <= most.cost })
+    and every node in nodes {
+      if node.estimate is :about(distance) { distance <= most.estimate }
+    }
+}
+
+pub spec fn is_nothing_too_far(nodes: [Node], corrected: [Corrected]) -> Bool {
+  every n, node in nodes { node.kind is not :expanded or not corrected[n].is_too_far() }
 }
 
 spec fn count_chosen(corrected: [Corrected]) -> Int {
@@ -108,8 +117,8 @@ spec fn count_chosen(corrected: [Corrected]) -> Int {
 // Each node that has found a way out adds at most one move's cost to the highest estimate.
 spec fn grows_by_steps(nodes: [Node], links: [Link], corrected: [Corrected]) -> Bool {
   every most: Bounds {
-    if are_within(nodes, links, most) {
-      every node in corrected {
+    if must_fit(nodes, links, most) {
+      is_nothing_too_far(nodes, corrected) and every node in corrected {
         if node.estimate is :about(distance) { distance <= most.sum_of(count_chosen(corrected)) }
       }
     }

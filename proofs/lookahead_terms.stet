@@ -87,7 +87,3 @@ spec fn Queue.has_only_open(self, nodes: [Node]) -> Bool {
     }
   }
 }
-
-spec fn Queue.is_within(self, farthest: Int) -> Bool {
-  every entry in @entries.items() { entry.traveled <= farthest }
-}

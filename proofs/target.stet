@@ -46,6 +46,7 @@ proof fn chosen_way_is_best<State: Key + Copy + Owned>(
 ) {
   require has_learned(world, before, after, area, corrected, inside), node < area.nodes.size
   require corrected[node].estimate is :about(_)
+  require area.nodes[node].kind is not :expanded or corrected[node].best is not none
 
   spec start = area.states.key_at(node)
   spec moves = chosen_way(area, corrected, node)
