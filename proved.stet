@@ -49,6 +49,10 @@ pub fn decide(
   }
 
   claim if is_admissible(old learned, world) { is_admissible(learned, world) }
+  claim every excess: Distance {
+    if is_high_by_at_most(old learned, world, excess) { is_high_by_at_most(learned, world, excess) }
+  }
+
   claim if is_consistent(old learned, world) { is_consistent(learned, world) }
   claim if loses_no_route(old learned, world) { loses_no_route(learned, world) }
   claim if loses_no_route(old learned, world) and succeeds and result is :no_route {
@@ -108,8 +112,9 @@ pub fn travel(
 ) -> Int {
   spec has_no_trap = _region.is_safe(old learned, world) and _region.states.has(start)
 
+  claim if has_no_trap and _region.farthest + _region.excess <= Int.max_value() { succeeds }
   claim if has_no_trap
-      and max_ticks > _region.states.size * (_region.farthest + _region.excess)
+      and max_ticks >= _region.states.size * (_region.farthest + _region.excess)
       and succeeds {
     world.is_goal(result)
   }
@@ -120,6 +125,7 @@ pub fn travel(
     invariant if has_no_trap { progress(learned, world, _region.states, here) >= _tick }
 
     spec before = learned
+    proof a_route_fits(learned, world, _region, here)
     decision = learned.decide(world, here, allowance, max_steps)
     proof excess_is_kept(world, before, learned, _region.excess)
     :go(plan) = decision else return here

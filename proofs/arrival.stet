@@ -78,8 +78,42 @@ proof fn total_rises(
 }
 
 proof fn progress_is_limited(learned: Learned<Int>, world: Listed, region: Region, here: Int) {
-  claim if region.is_safe(learned, world) {
+  claim if region.is_safe(learned, world) and region.states.has(here) and not world.is_goal(here) {
     progress(learned, world, region.states, here)
-      <= region.states.size * (region.farthest + region.excess)
+      < region.states.size * (region.farthest + region.excess)
+  }
+}
+
+proof fn a_route_fits(learned: Learned<Int>, world: Listed, region: Region, here: Int) {
+  claim if region.is_safe(learned, world)
+      and region.states.has(here)
+      and region.farthest + region.excess <= Int.max_value() {
+    not learned.looks_too_far(world, here)
+  }
+
+  prove every route: Route {
+    if is_high_by_at_most(learned, world, region.excess) and reaches_goal(world, here, route) {
+      learned.outlook(world, here, route) is some(outlook)
+        and outlook <= cost_of(route) + region.excess
+    }
+  } by {
+    outlook_is_limited(learned, world, region.excess, here, route)
+  }
+}
+
+proof fn outlook_is_limited(
+  learned: Learned<Int>,
+  world: Listed,
+  excess: Distance,
+  start: Int,
+  route: [Move<Int>],
+) {
+  require route.size <= 1 << 48
+  claim if is_high_by_at_most(learned, world, excess) and reaches_goal(world, start, route) {
+    learned.outlook(world, start, route) is some(outlook) and outlook <= cost_of(route) + excess
+  }
+
+  if route.first() is some(first) {
+    outlook_is_limited(learned, world, excess, first.to, route[1..])
   }
 }

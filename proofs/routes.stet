@@ -5,6 +5,11 @@ proof fn correcting_is_safe(world: Listed, before: Learned<Int>, after: Learned<
   require after.is_correction_of(before, world)
   claim if is_admissible(before, world) { is_admissible(after, world) }
   claim if loses_no_route(before, world) { loses_no_route(after, world) }
+  claim every excess: Distance {
+    if is_high_by_at_most(before, world, excess) { is_high_by_at_most(after, world, excess) }
+  } by {
+    excess_is_kept(world, before, after, excess)
+  }
 
   excess_is_kept(world, before, after, 0)
   excess_is_kept(world, before, after, Int.max_value())
