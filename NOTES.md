@@ -11,6 +11,9 @@
   the trip.
 - **Must an agent arrive in an endless world?** Here it needn't. Each call keeps rules 1 to 6, but
   unexplored ground can look better than the way back for ever.
+- **Should a table notice that it's being used with another world or goal?** Here it can't, so after
+  a door opens, a state that was unreachable still gets `:no_route`. The caller has to start a new
+  table.
 
 ## Rules that must always hold
 1. No call expands more states than its allowance.

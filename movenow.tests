@@ -166,3 +166,12 @@ test "a table is still good after a road gets dearer" {
   expect stops(learned.decide(too_dear, 0, 9, 9)) == [2, 3]
   expect learned.estimate(too_dear, 0) == :about(6)
 }
+
+test "a table doesn't notice a road that opens, so that needs a new one" {
+  var learned = Learned<Int>.new(), fresh = Learned<Int>.new()
+  expect learned.decide(one_way([], goals: [1]), 0, 9) == :no_route
+
+  opened = one_way([(0, 1, 1)], goals: [1])
+  expect learned.decide(opened, 0, 9) == :no_route
+  expect stops(fresh.decide(opened, 0, 9)) == [1]
+}
