@@ -8,6 +8,7 @@ proof fn correcting_is_safe(world: Listed, before: Learned<Int>, after: Learned<
   claim every excess: Distance {
     if is_high_by_at_most(before, world, excess) { is_high_by_at_most(after, world, excess) }
   } by {
+    // The two claims above are this one with no excess, and with the most.
     excess_is_kept(world, before, after, excess)
   }
 
