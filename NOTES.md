@@ -23,7 +23,8 @@
 5. A learned estimate never exceeds the true distance, if the user's estimates didn't.
 6. The agent is never told that there's no route when there is one.
 7. The agent works its way out of dead ends: in a finite world where a goal can always still be
-   reached, it arrives, however poor the estimates and however small the allowance, unless a call fails.
+   reached, it arrives, however poor the estimates and however small the allowance, unless a
+   call fails.
 8. Every call ends without a panic, and only fails if even its best way onward looks longer than an
    Int can hold. A call that fails changes nothing.
 9. Rules 5 and 6 still hold if moves vanish or get dearer between calls.
