@@ -30,6 +30,7 @@ pub fn explore<State: Key + Copy + Owned>(
 ) -> Neighborhood<State> {
   claim terminates
   claim moves_from.calls.size <= allowance
+  claim count_expanded(result.nodes) <= allowance
   claim count_expanded(result.nodes) == moves_from.calls.size
   claim every n, node in result.nodes {
     (node.kind is :expanded) == (moves_from<State>(_, result.states.key_at(n)) called)
