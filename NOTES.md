@@ -1,35 +1,36 @@
 # Notes
 
 ## Open questions
-- **Which frontier state is the "most promising"?** SPEC.md doesn't say. Here each step is the move
-  with the least cost plus corrected estimate, and the target is the frontier state that such steps
-  lead to. If the user's estimates are consistent (no move lowers one by more than it costs), that
-  is the usual choice: the least cost to get there plus estimate. Otherwise a route counts as no
-  better than the worst-looking state on it, so a low guess can't hide what's known on the way there.
-- **What if no goal can be reached, and the agent's region is larger than its allowance?** A call
-  can't see that, so the agent keeps moving and its estimates keep rising. The caller has to limit
-  the trip.
-- **Must an agent arrive in an endless world?** Here it needn't. Each call keeps rules 1 to 6, but
-  unexplored ground can look better than the way back for ever.
-- **Should a table notice that it's being used with another world or goal?** Here it can't, so after
-  a door opens, a state that was unreachable still gets `:no_route`. The caller has to start a new
-  table.
+- **Whose moves limit the work of a `revise` that expands nothing?** The ticket says that a call's
+  work follows "those states' moves", but most of a pass comes after its expansions. Here each unit
+  of allowance then pays for the average number of moves of a covered state, however many lead into
+  one of them. Each of those may use a heap, which adds the logarithm of the table's size.
 
 ## Rules that must always hold
-1. No call expands more states than its allowance.
+1. No call of `decide` or `revise` expands more states than its allowance.
 2. Each step is a legal move from where the step before it ended.
 3. The steps lead toward the most promising frontier state.
-4. A learned estimate never falls.
+4. No table's estimates ever fall. Carrying one over makes another, and leaves it as it was.
 5. A learned estimate never exceeds the true distance, if the user's estimates didn't.
 6. The agent is never told that there's no route when there is one.
 7. The agent works its way out of dead ends: in a finite world where a goal can always still be
    reached, it arrives, however poor the estimates and however small the allowance, unless a
    call fails.
-8. Every call ends without a panic, and only fails if even its best way onward looks longer than an
-   Int can hold. A call that fails changes nothing.
-9. Rules 5 and 6 still hold if moves vanish or get dearer between calls.
+8. Every call ends without a panic. Only `decide` can fail, and only if even its best way onward
+   looks longer than an Int can hold. A call that fails changes nothing.
+9. Rules 5 and 6 hold in the present world through any mix of calls, even in the middle of a pass.
+   Moves may vanish or get dearer between calls. After any other change, the caller has to carry the
+   table over, since a table doesn't notice.
+10. In a finite world that has stopped changing, an agent that revises and decides on every tick
+    ends its trip: it arrives, or gets `:no_route` if it's cut off, unless a call fails. Without
+    `revise`, the caller limits the trip. Arrival isn't promised in an endless world, or past a
+    one-way trap.
 
 ## Other rules
+- The most promising frontier state is the one that's reached by always taking the move with the
+  least cost plus corrected estimate. If the estimates are consistent (no move lowers one by more
+  than it costs), it has the least cost to get there plus estimate. Otherwise a route counts as no
+  better than the worst-looking state on it. They may not be consistent in the middle of a pass.
 - A goal's estimate is 0, whatever the user's function says, and a goal is never expanded.
 - The lookahead expands next the state with the least cost so far plus estimate. A tie goes to the
   one that's further along, and then to the one that was found first. A state is expanded only once,
@@ -43,3 +44,16 @@
 - A state that's found to have no route is remembered as unreachable, and never expanded again.
 - A table is saved as a list of (state, distance) pairs, with none for unreachable. One that repeats
   a state or has a negative distance is refused. Nothing checks that it was learned in this world.
+- A pass of `revise` covers the states that are raised or set aside at its first call. It expands
+  each at most once, and never a goal or a state that's known to be unreachable.
+- When a pass ends, each covered state's estimate is the least, over its moves, of cost plus the
+  resulting estimate where the move ends, or what it was if that's higher. It's unreachable if it
+  has no way to a goal, nor to an uncovered state that isn't unreachable. Other states are
+  unchanged, and only estimates that rose get entries. With `decide` between the slices, estimates
+  end at least that high, if the world stayed the same.
+- A pass over n states takes at most 4 × ⌈n / allowance⌉ + 1 calls. The work of each follows its
+  allowance and not the table's size, apart from storage growing.
+- `carry_over` expands nothing, and takes about as long as a copy at most. The new table has nothing
+  raised and no pass under way. Every state that was raised, unreachable or set aside is set aside
+  in it, until a pass ends.
+- Saving and `==` concern estimates only. A loaded table has nothing set aside and no pass under way.
