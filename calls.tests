@@ -1,33 +1,10 @@
 // Checks single calls against a slow model. The world itself reports which states were expanded.
 import random
-import ./movenow { Decision, Distance, Learned, Move, World }
+import ./movenow { Decision, Learned, Move }
 import ./listed { Listed }
 import ./model { endless, least_onward }
 import ./samples { Guesses, sample }
-
-port Watch {
-  expanded(state: Int)
-}
-
-type Notebook { states: List<Int> = [] }
-
-Notebook is Watch {
-  fn expanded(edit self, state: Int) { @states.push(state) }
-}
-
-type Watched { world: Listed }
-
-Watched is World {
-  State = Int
-
-  fn moves(self, state: Int) -> List<Move<Int>> {
-    Watch.expanded(state)
-    @world.moves(state)
-  }
-
-  fn is_goal(self, state: Int) -> Bool { @world.is_goal(state) }
-  fn estimate(self, state: Int) -> Distance { @world.estimate(state) }
-}
+import ./watched { Notebook, Watch, Watched, estimates }
 
 // One call, with every state's estimate before and after it.
 type Call {
@@ -64,13 +41,6 @@ fn calls(seed: u32, guesses: Guesses) -> List<Call> {
   }
 
   made
-}
-
-fn estimates(learned: Learned<Int>, world: Listed, size: Size) -> List<Int> {
-  List.filled_by(size, state => match learned.estimate(world, state) {
-    :about(distance) => Int(distance)
-    :unreachable => endless
-  })
 }
 
 // The cheapest cost to each state, moving only out of the states that the call expanded.
