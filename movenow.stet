@@ -11,6 +11,7 @@ part proofs/table, proofs/target, proofs/overflow
 
 import ./learning { Corrected }
 import ./lookahead { Neighborhood }
+import ./pass { Exit, Pass }
 
 // Costs are whole numbers so that sums are exact. Rounding could lift an estimate past the truth.
 pub type Cost = Int where it > 0
@@ -48,6 +49,12 @@ pub data Plan<State> {
   expanded: Size,            // How much of the allowance was used.
 }
 
+// What one call of `revise` did.
+pub data Revision {
+  expanded: Size,   // How many states it expanded.
+  has_ended: Bool,  // Whether the pass ended, so that the next call begins another.
+}
+
 // Even the best way onward has costs and an estimate that add up to more than an Int can hold.
 pub data Overflow {}
 
@@ -58,9 +65,15 @@ Overflow is Shown {
 }
 
 // The estimates that have been raised so far. A table belongs to one world and its goal.
-pub type Learned<State: Key + Copy + Owned> { pub readonly raised: Map<State, Estimate> }
+pub type Learned<State: Key + Copy + Owned> {
+  // A pass numbers the states by their positions, so no entry is ever removed.
+  pub readonly raised: Map<State, Estimate>,
+  pass: Pass = Pass.new(),
+}
 
-Learned is Equal
+Learned<State: Key + Copy + Owned> is Equal {
+  fn equals(self, other: Learned<State>) -> Bool { @raised == other.raised }
+}
 
 // A format such as JSON writes a table as (state, distance) pairs, with none for unreachable.
 pub Learned<State: Key + Copy + Owned> is StandIn {
@@ -162,6 +175,59 @@ fn Learned.remember(edit self, area: Neighborhood<State>, corrected: [Corrected]
     estimate = corrected[number].estimate
     if estimate != node.estimate { @raised.set(area.states.key_at(number), estimate) }
   }
+}
+
+// Does one slice of a pass, which raises the estimates of all the table's states as far as their
+// moves justify. It expands at most `allowance` states.
+pub fn Learned.revise(edit self, world: any World of State, allowance: Limit) -> Revision {
+  if @pass.stage() is :over { @pass.reset(@raised.size) }
+
+  var expanded: Size = 0
+  for _turn in 0..allowance {
+    match @pass.stage() {
+      :preparing => @pass.prepare()
+      :visiting => if @visit_next(world) { expanded += 1 }
+      :solving => @pass.solve()
+      :storing => @store_next(world)
+      :over => break
+    }
+  }
+
+  has_ended = @pass.stage() is :over
+  if has_ended { @pass.reset(0) }
+  Revision { expanded, has_ended }
+}
+
+// Returns whether the state had to be expanded.
+fn Learned.visit_next(edit self, world: any World of State) -> Bool {
+  state = @raised.key_at(@pass.visited)
+  estimate = @estimate(world, state)
+  if estimate is :about(floor) and not world.is_goal(state) {
+    exits = lookahead.moves_from(world, state).map(move => @exit_for(world, move))
+    @pass.visit(floor, exits)
+    return true
+  }
+
+  @pass.skip(estimate)
+  false
+}
+
+fn Learned.exit_for(self, world: any World of State, move: Move<State>) -> Exit {
+  if @raised.position(move.to) is some(number) and number < @pass.covered {
+    return Exit { cost: move.cost, end: :covered(number) }
+  }
+
+  Exit { cost: move.cost, end: :uncovered(@estimate(world, move.to)) }
+}
+
+fn Learned.store_next(edit self, world: any World of State) {
+  state = @raised.key_at(@pass.stored)
+  revised = @pass.next_result()
+
+  // Since the visit, `decide` may have learned more than the pass did.
+  :about(now) = @estimate(world, state) else return
+  if revised is :about(distance) and distance <= now { return }
+  @raised.set(state, revised)
 }
 
 // The claims above are written in terms of these definitions.

@@ -1,0 +1,113 @@
+// Works out new estimates for a table's states, by Dijkstra's algorithm from their edge inward, a
+// little at a time. It finds what learning.stet would, but can stop after any step.
+//
+// A state is known here only by its number, so a pass owns nothing that's slow to let go of.
+import ./movenow { Cost, Distance, Estimate }
+
+// The stages come in this order, and each takes at most one turn for each covered state.
+pub type Stage = preparing | visiting | solving | storing | over
+
+// A move, as a pass sees it: to a covered state's number, or to the estimate of any other state.
+pub data Exit { cost: Cost, end: End }
+pub type End = covered(Size) | uncovered(Estimate)
+
+pub type Pass {
+  pub readonly covered: Size = 0,
+  pub readonly visited: Size = 0,
+  pub readonly stored: Size = 0,
+  nodes: List<Node> = [],
+  links: List<Link> = [],
+  waiting: Heap<Entry> = Heap(),
+}
+
+// `floor` is the state's estimate when it was visited, and `best` is its best way out so far. The
+// links into it that are still to be followed back form a chain, which begins at `last`.
+type Node { floor: Distance = 0, best: Estimate = :unreachable, last: Size? = none }
+type Link { from: Size, cost: Cost, previous: Size? }
+type Entry { distance: Distance, node: Size }
+
+pub fn Pass.new() -> Pass { Pass {} }
+
+// The lists keep their memory, since giving it back takes time that follows their size.
+pub fn Pass.reset(edit self, covered: Size) {
+  @nodes.clear()
+  @links.clear()
+  @waiting.clear()
+  @covered = covered
+  @visited = 0
+  @stored = 0
+}
+
+pub fn Pass.stage(self) -> Stage {
+  if @nodes.size < @covered { return :preparing }
+  if @visited < @covered { return :visiting }
+  if not @waiting.is_empty() { return :solving }
+  if @stored < @covered { :storing } else { :over }
+}
+
+// Even filling a list with a node for each state would be too much for one call.
+pub fn Pass.prepare(edit self) { @nodes.push(Node {}) }
+
+// Visits the next state, whose estimate can't rise.
+pub fn Pass.skip(edit self, estimate: Estimate) {
+  if estimate is :about(distance) { @offer(@visited, distance) }
+  @visited += 1
+}
+
+// Visits the next state, given its estimate and all of its moves.
+pub fn Pass.visit(edit self, floor: Distance, exits: [Exit]) {
+  from = @visited
+  @nodes[from].floor = floor
+  var least: Distance? = none
+  for exit in exits {
+    match exit.end {
+      :covered(to) => {
+        @links.push(Link { from, cost: exit.cost, previous: @nodes[to].last })
+        @nodes[to].last = @links.size - 1
+      }
+      :uncovered(:about(rest)) => {
+        distance = through(exit.cost, rest)
+        least = min(least else distance, distance)
+      }
+      :uncovered(:unreachable) => {}
+    }
+  }
+
+  if least is some(distance) { @offer(from, distance) }
+  @visited += 1
+}
+
+// Solving takes at most one step for each visit's entry, and two for each link: to follow it, and
+// to drop the entry that it adds. A turn is one state's share of those. It isn't all the links into
+// one state, since every other state might lead there.
+pub fn Pass.solve(edit self) {
+  for _ in 0..1 + 2 * @links.size.ceil_div(@covered) {
+    nearest = @waiting.peek() else return
+    if @nodes[nearest.node].last is some(last) {
+      link = @links[last]
+      @nodes[nearest.node].last = link.previous
+      @offer(link.from, through(link.cost, nearest.distance))
+    } else {
+      @waiting.pop(is_nearer)
+    }
+  }
+}
+
+// The next state's new estimate. It's unreachable if no way out was found.
+pub fn Pass.next_result(edit self) -> Estimate {
+  @stored += 1
+  @nodes[@stored - 1].best
+}
+
+fn Pass.offer(edit self, node: Size, way_out: Distance) {
+  // Guesses can disagree, so the way out may look shorter than the old estimate.
+  distance = max(@nodes[node].floor, way_out)
+  if @nodes[node].best is :about(best) and best <= distance { return }
+  @nodes[node].best = :about(distance)
+  @waiting.push(Entry { distance, node }, is_nearer)
+}
+
+// An estimate stops at the largest Int, which is still no more than the truth.
+fn through(cost: Cost, rest: Distance) -> Distance { cost.checked_add(rest) else Int.max_value() }
+
+fn is_nearer(a: Entry, b: Entry) -> Bool { a.distance < b.distance }
