@@ -64,11 +64,18 @@ Overflow is Shown {
   }
 }
 
-// The estimates that have been raised so far. A table belongs to one world and its goal.
+// The estimates that have been raised so far. A table belongs to one world and its goal, and has to
+// be carried over to another.
 pub type Learned<State: Key + Copy + Owned> {
   // A pass numbers the states by their positions, so no entry is ever removed.
   pub readonly raised: Map<State, Estimate>,
   pass: Pass = Pass.new(),
+
+  // From a carry-over until a pass ends, `aside` has the states that are set aside and all that are
+  // raised. Only its keys count, but a Set would take longer to build than a Map does to copy. It
+  // isn't emptied when the pass ends, since that would be too much for one call.
+  is_carried: Bool = false,
+  aside: Map<State, Estimate> = Map(),
 }
 
 Learned<State: Key + Copy + Owned> is Equal {
@@ -173,14 +180,30 @@ fn Learned.remember(edit self, area: Neighborhood<State>, corrected: [Corrected]
     invariant is_stored(old self, self, area, corrected, number)
 
     estimate = corrected[number].estimate
-    if estimate != node.estimate { @raised.set(area.states.key_at(number), estimate) }
+    if estimate != node.estimate { @raise(area.states.key_at(number), estimate) }
   }
+}
+
+fn Learned.raise(edit self, state: State, estimate: Estimate) {
+  @raised.set(state, estimate)
+  if @is_carried { @aside.set(state, estimate) }
+}
+
+// Returns a table for a world that has changed in any way. It has no estimates, but its first pass
+// covers all of this table's states.
+pub fn Learned.carry_over(self) -> Learned<State> {
+  Learned { raised: Map(), is_carried: true, aside: @states() }
+}
+
+// Its keys are the states that are raised or set aside.
+fn Learned.states(self) -> read Map<State, Estimate> {
+  if @is_carried { @aside } else { @raised }
 }
 
 // Does one slice of a pass, which raises the estimates of all the table's states as far as their
 // moves justify. It expands at most `allowance` states.
 pub fn Learned.revise(edit self, world: any World of State, allowance: Limit) -> Revision {
-  if @pass.stage() is :over { @pass.reset(@raised.size) }
+  if @pass.stage() is :over { @pass.reset(@states().size) }
 
   var expanded: Size = 0
   for _turn in 0..allowance {
@@ -194,13 +217,17 @@ pub fn Learned.revise(edit self, world: any World of State, allowance: Limit) ->
   }
 
   has_ended = @pass.stage() is :over
-  if has_ended { @pass.reset(0) }
+  if has_ended {
+    @pass.reset(0)
+    @is_carried = false
+  }
+
   Revision { expanded, has_ended }
 }
 
 // Returns whether the state had to be expanded.
 fn Learned.visit_next(edit self, world: any World of State) -> Bool {
-  state = @raised.key_at(@pass.visited)
+  state = @states().key_at(@pass.visited)
   estimate = @estimate(world, state)
   if estimate is :about(floor) and not world.is_goal(state) {
     exits = lookahead.moves_from(world, state).map(move => @exit_for(world, move))
@@ -213,7 +240,7 @@ fn Learned.visit_next(edit self, world: any World of State) -> Bool {
 }
 
 fn Learned.exit_for(self, world: any World of State, move: Move<State>) -> Exit {
-  if @raised.position(move.to) is some(number) and number < @pass.covered {
+  if @states().position(move.to) is some(number) and number < @pass.covered {
     return Exit { cost: move.cost, end: :covered(number) }
   }
 
@@ -221,13 +248,13 @@ fn Learned.exit_for(self, world: any World of State, move: Move<State>) -> Exit 
 }
 
 fn Learned.store_next(edit self, world: any World of State) {
-  state = @raised.key_at(@pass.stored)
+  state = copy @states().key_at(@pass.stored)
   revised = @pass.next_result()
 
   // Since the visit, `decide` may have learned more than the pass did.
   :about(now) = @estimate(world, state) else return
   if revised is :about(distance) and distance <= now { return }
-  @raised.set(state, revised)
+  @raise(state, revised)
 }
 
 // The claims above are written in terms of these definitions.

@@ -1,7 +1,7 @@
 // Examples of passes, in small worlds. A table is written as it's saved.
 import json
 import ./listed { Listed }
-import ./movenow { Cost, Learned, Limit, Revision }
+import ./movenow { Cost, Distance, Learned, Limit, Revision }
 import ./watched { Notebook, Watch, Watched }
 import ./worlds { corridor, one_way, two_way }
 
@@ -90,4 +90,65 @@ test "a table that's saved in the middle of a pass loads equal, and begins a pas
 test "tables with different estimates aren't equal, and the order of entries doesn't count" {
   expect load(`[[0,1],[1,2]]`) == load(`[[1,2],[0,1]]`)
   expect load(`[[0,1],[1,2]]`) != load(each(`[[0,1]]`, `[[0,1],[1,3]]`, `[[0,1],[1,null]]`))
+}
+
+test "a table is carried over when a door opens, and the old one stays as it was" {
+  shut = two_way([(0, 1, 1), (1, 2, 1), (3, 4, 1)], goals: [4])
+  var earlier = Learned<Int>.new()
+  expect earlier.decide(shut, 0, 8) == :no_route
+
+  var learned = earlier.carry_over(), tried = copy learned
+  expect learned.raised.is_empty()
+  expect tried.decide(corridor(4), 0, 1) is :go(plan) and plan.steps[0].to == 1
+  _ = finish_pass(edit learned, corridor(4), 1)
+  expect learned == load(`[[0,3],[1,2],[2,1]]`)
+  expect earlier == load(`[[0,null],[1,null],[2,null]]`)
+}
+
+fn with_goal_at_1(guesses: [Distance] = []) -> Listed {
+  two_way([(0, 1, 1), (1, 2, 1), (2, 3, 1), (3, 4, 1)], goals: [1], guesses)
+}
+
+test "a table is carried over when the goal moves" {
+  var learned = load(`[[0,4],[1,3],[2,2],[3,1]]`).carry_over()
+  expect finish_pass(edit learned, with_goal_at_1(), 1) == [0, 2, 3]
+  expect learned == load(`[[0,1],[2,1],[3,1]]`)
+}
+
+test "no state is lost by carrying over again, before a pass or at any point in it" {
+  var learned = load(`[[0,4],[1,3],[2,2],[3,1]]`).carry_over()
+  for _ in 0..each(0..=12) { expect not learned.revise(with_goal_at_1(), 1).has_ended }
+
+  learned = learned.carry_over()
+  expect learned.raised.is_empty()
+  expect finish_pass(edit learned, with_goal_at_1(), 1) == [0, 2, 3]
+  expect learned == load(`[[0,1],[2,1],[3,1]]`)
+}
+
+test "a state whose new guess is high enough gets no entry, and isn't set aside after the pass" {
+  world = with_goal_at_1(guesses: [0, 0, 0, 9])
+  var learned = load(`[[0,4],[1,3],[2,2],[3,1]]`).carry_over()
+  expect finish_pass(edit learned, world, 1) == [0, 2, 3]
+  expect learned == load(`[[0,1],[2,1]]`) and learned.estimate(world, 3) == :about(9)
+
+  var later = learned.carry_over()
+  expect finish_pass(edit learned, world, 1) == [0, 2]
+  expect finish_pass(edit later, world, 1) == [0, 2]
+}
+
+test "what's raised after a carry-over joins what's set aside" {
+  var learned = load(`[[0,1],[1,1]]`).carry_over()
+  for here in [1, 3] { _ = learned.decide(corridor(4), here, 1) }
+
+  var later = learned.carry_over()
+  expect finish_pass(edit learned, corridor(4), 1) == [0, 1, 3]
+  expect finish_pass(edit later, corridor(4), 1) == [0, 1, 3]
+}
+
+test "a table that has just been carried over equals a new one, and is saved as an empty list" {
+  learned = in_mid_pass(each(0..=10)).carry_over()
+  expect learned == Learned<Int>.new() and json.encode(learned) == "[]"
+
+  var loaded = load(json.encode(learned))
+  expect loaded.revise(corridor(4), 1) == Revision { expanded: 0, has_ended: true }
 }
