@@ -32,6 +32,10 @@ fn Magnified.estimates(self, learned: Learned<Int>, size: Size) -> List<Int> {
   })
 }
 
+fn Magnified.capped(self, exact: [Int]) -> List<Int> {
+  exact.map(distance => if distance == endless { endless } else { min(distance, @most) })
+}
+
 fn check_call(huge: Magnified, size: Size, edit learned: Learned<Int>, edit rng: random.Rng) {
   (here, allowance, max_steps) = (rng.below(size), 1 + rng.below(9), 1 + rng.below(5))
   before = huge.estimates(learned, size)
@@ -45,9 +49,7 @@ fn check_call(huge: Magnified, size: Size, edit learned: Learned<Int>, edit rng:
   }
 
   expect not is_too_far
-  capped =
-    exact.map(distance => if distance == endless { endless } else { min(distance, huge.most) })
-  expect huge.estimates(learned, size) == capped
+  expect huge.estimates(learned, size) == huge.capped(exact)
 
   if exact[here] == endless {
     expect decision == :no_route
@@ -71,5 +73,22 @@ test "a call plans as if sums had no limit, and fails just when its best way is 
     for _ in 0..8 {
       check_call(Magnified { world: drawn.world, most }, drawn.truth.size, edit learned, edit rng)
     }
+  }
+}
+
+test "a pass revises as if sums had no limit, and then stops at the largest Int" (seed: u32) {
+  (guesses, most) = (each(Guesses.all), each(7, 49))
+  var rng = random.new(seed)
+  for _ in 0..10 {
+    drawn = sample(edit rng, guesses, is_safe: false)
+    (huge, size) = (Magnified { world: drawn.world, most }, drawn.truth.size)
+    var learned = Learned<Int>.new()
+    for _ in 0..size {
+      _ = learned.decide(huge, rng.below(size), 1) catch _ {}
+    }
+
+    exact = model.revised(huge.world, huge.estimates(learned, size), Set.of(learned.raised.keys()))
+    while not learned.revise(huge, 1 + rng.below(5)).has_ended {}
+    expect huge.estimates(learned, size) == huge.capped(exact)
   }
 }

@@ -1,4 +1,4 @@
-// A slow, plain model of one call, written from NOTES.md. Nothing here calls the package's code.
+// A slow, plain model of calls and passes, from NOTES.md. Nothing here calls the package's code.
 // States are numbered from 0, and a list of estimates has one for each state.
 import ./listed { Listed }
 import ./movenow { Move }
@@ -64,4 +64,14 @@ pub fn route(world: Listed, after: [Int], inside: [Int], from: Int) -> List<Move
     target = moves[moves.size - 1].to
     (not world.is_goal(target), after[target])
   }) else panic("a state that has an estimate has a way out")
+}
+
+// The states that a pass expands, of those that it covers.
+pub fn revisited(world: Listed, before: [Int], covered: Set<Int>) -> List<Int> {
+  covered.keys().filter(state => not world.is_goal(state) and before[state] != endless).sorted()
+}
+
+// The estimates after a pass, with no other calls between its slices.
+pub fn revised(world: Listed, before: [Int], covered: Set<Int>) -> List<Int> {
+  corrected(world, before, revisited(world, before, covered))
 }
