@@ -51,7 +51,7 @@ pub data Plan<State> {
 
 // What one call of `revise` did.
 pub data Revision {
-  expanded: Size,   // How many states it expanded.
+  expanded: Int,    // How many states it expanded.
   has_ended: Bool,  // Whether the pass ended, so that the next call begins another.
 }
 
@@ -76,7 +76,7 @@ pub type Learned<State: Key + Copy + Owned> {
   // isn't emptied when the pass ends, since that would be too much for one call.
   is_carried: Bool = false,
   aside: Map<State, Estimate> = Map(),
-}
+} where pass.covered <= (if is_carried { aside.size } else { raised.size })
 
 Learned<State: Key + Copy + Owned> is Equal {
   fn equals(self, other: Learned<State>) -> Bool { @raised == other.raised }
@@ -203,10 +203,17 @@ fn Learned.states(self) -> read Map<State, Estimate> {
 // Does one slice of a pass, which raises the estimates of all the table's states as far as their
 // moves justify. It expands at most `allowance` states.
 pub fn Learned.revise(edit self, world: any World of State, allowance: Limit) -> Revision {
+  claim terminates
+  claim never panics
+  claim result.expanded == lookahead.moves_from.calls.size and result.expanded <= allowance
+
   if @pass.stage() is :over { @pass.reset(@states().size) }
 
-  var expanded: Size = 0
+  var expanded = 0
   for _turn in 0..allowance {
+    invariant expanded == lookahead.moves_from.calls.size and expanded <= _turn
+    invariant @pass.covered <= @states().size
+
     match @pass.stage() {
       :preparing => @pass.prepare()
       :visiting => if @visit_next(world) { expanded += 1 }
@@ -227,6 +234,8 @@ pub fn Learned.revise(edit self, world: any World of State, allowance: Limit) ->
 
 // Returns whether the state had to be expanded.
 fn Learned.visit_next(edit self, world: any World of State) -> Bool {
+  require @pass.stage() is :visiting
+
   state = @states().key_at(@pass.visited)
   estimate = @estimate(world, state)
   if estimate is :about(floor) and not world.is_goal(state) {
@@ -248,6 +257,8 @@ fn Learned.exit_for(self, world: any World of State, move: Move<State>) -> Exit 
 }
 
 fn Learned.store_next(edit self, world: any World of State) {
+  require @pass.stage() is :storing
+
   state = copy @states().key_at(@pass.stored)
   revised = @pass.next_result()
 

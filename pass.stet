@@ -2,6 +2,8 @@
 // little at a time. It finds what learning.stet would, but can stop after any step.
 //
 // A state is known here only by its number, so a pass owns nothing that's slow to let go of.
+part proofs/pass_terms
+
 import ./movenow { Cost, Distance, Estimate }
 
 // The stages come in this order, and each takes at most one turn for each covered state.
@@ -19,6 +21,8 @@ pub type Pass {
   links: List<Link> = [],
   waiting: Heap<Entry> = Heap(),
 }
+  claim @visited <= @nodes.size <= @covered and @stored <= @covered
+  claim are_in_range(@nodes, @links, @waiting.items())
 
 // `floor` is the state's estimate when it was visited, and `best` is its best way out so far. The
 // links into it that are still to be followed back form a chain, which begins at `last`.
@@ -30,6 +34,8 @@ pub fn Pass.new() -> Pass { Pass {} }
 
 // The lists keep their memory, since giving it back takes time that follows their size.
 pub fn Pass.reset(edit self, covered: Size) {
+  claim @covered == covered
+
   @nodes.clear()
   @links.clear()
   @waiting.clear()
@@ -46,20 +52,31 @@ pub fn Pass.stage(self) -> Stage {
 }
 
 // Even filling a list with a node for each state would be too much for one call.
-pub fn Pass.prepare(edit self) { @nodes.push(Node {}) }
+pub fn Pass.prepare(edit self) {
+  require @stage() is :preparing
+
+  @nodes.push(Node {})
+}
 
 // Visits the next state, whose estimate can't rise.
 pub fn Pass.skip(edit self, estimate: Estimate) {
+  require @stage() is :visiting
+
   if estimate is :about(distance) { @offer(@visited, distance) }
   @visited += 1
 }
 
 // Visits the next state, given its estimate and all of its moves.
 pub fn Pass.visit(edit self, floor: Distance, exits: [Exit]) {
+  require @stage() is :visiting
+  require exits.all(exit => if exit.end is :covered(to) { to < @covered } else { true })
+
   from = @visited
   @nodes[from].floor = floor
   var least: Distance? = none
   for exit in exits {
+    invariant @nodes.size == @covered and are_in_range(@nodes, @links, @waiting.items())
+
     match exit.end {
       :covered(to) => {
         @links.push(Link { from, cost: exit.cost, previous: @nodes[to].last })
@@ -81,25 +98,34 @@ pub fn Pass.visit(edit self, floor: Distance, exits: [Exit]) {
 // to drop the entry that it adds. A turn is one state's share of those. It isn't all the links into
 // one state, since every other state might lead there.
 pub fn Pass.solve(edit self) {
-  for _ in 0..1 + 2 * @links.size.ceil_div(@covered) {
-    nearest = @waiting.peek() else return
-    if @nodes[nearest.node].last is some(last) {
-      link = @links[last]
-      @nodes[nearest.node].last = link.previous
-      @offer(link.from, through(link.cost, nearest.distance))
-    } else {
-      @waiting.pop(is_nearer)
-    }
+  require @stage() is :solving
+
+  for _ in 0..1 + 2 * @links.size.ceil_div(@covered) { @step() }
+}
+
+// The nearest entry stays in the heap until all the links into its node have been followed back.
+fn Pass.step(edit self) {
+  nearest = @waiting.peek() else return
+  if @nodes[nearest.node].last is some(last) {
+    link = @links[last]
+    @nodes[nearest.node].last = link.previous
+    @offer(link.from, through(link.cost, nearest.distance))
+  } else {
+    @waiting.pop(is_nearer)
   }
 }
 
 // The next state's new estimate. It's unreachable if no way out was found.
 pub fn Pass.next_result(edit self) -> Estimate {
+  require @stage() is :storing
+
   @stored += 1
   @nodes[@stored - 1].best
 }
 
 fn Pass.offer(edit self, node: Size, way_out: Distance) {
+  require node < @nodes.size
+
   // Guesses can disagree, so the way out may look shorter than the old estimate.
   distance = max(@nodes[node].floor, way_out)
   if @nodes[node].best is :about(best) and best <= distance { return }

@@ -5,7 +5,7 @@ part proofs/routes, proofs/arrival
 import ./listed { Listed }
 import ./lookahead { explore, moves_from }
 import ./movenow {
-  Bounds, Decision, Distance, Learned, Limit, Move, end_of, is_way_out, reaches_goal,
+  Bounds, Decision, Distance, Learned, Limit, Move, Revision, end_of, is_way_out, reaches_goal,
 }
 
 pub type Route = List<Move<Int>>
@@ -80,6 +80,21 @@ pub fn decide_watched(
   claim if fails { (old learned).may_overflow(world, moves_from.calls.size + 1) }
 
   learned.decide(world, here, allowance, max_steps)
+}
+
+pub fn revise(edit learned: Learned<Int>, world: Listed, allowance: Limit) -> Revision {
+  claim terminates
+  claim never panics
+  claim Listed.moves.calls.size <= allowance and result.expanded == moves_from.calls.size
+
+  learned.revise(world, allowance)
+}
+
+pub fn carry_over(learned: Learned<Int>) -> Learned<Int> {
+  claim terminates
+  claim never panics
+
+  learned.carry_over()
 }
 
 // A new table meets the conditions above, and each call keeps them, so they hold after any calls.
