@@ -7,11 +7,11 @@ pub module
 must not panic
 must terminate
 
-part proofs/table, proofs/target, proofs/overflow
+part proofs/table, proofs/target, proofs/overflow, proofs/revision
 
 import ./learning { Corrected }
 import ./lookahead { Neighborhood }
-import ./pass { Exit, Pass }
+import ./pass { Exit, Pass, Visit }
 
 // Costs are whole numbers so that sums are exact. Rounding could lift an estimate past the truth.
 pub type Cost = Int where it > 0
@@ -77,6 +77,7 @@ pub type Learned<State: Key + Copy + Owned> {
   is_carried: Bool = false,
   aside: Map<State, Estimate> = Map(),
 } where pass.covered <= (if is_carried { aside.size } else { raised.size })
+  claim not @is_carried or every state, _ in @raised { @aside.has(state) }
 
 Learned<State: Key + Copy + Owned> is Equal {
   fn equals(self, other: Learned<State>) -> Bool { @raised == other.raised }
@@ -128,6 +129,7 @@ pub fn Learned.decide(
   claim if fails { @looks_too_far(world, here) }
   claim if fails { @may_overflow(world, lookahead.moves_from.calls.size + 1) }
   claim @is_correction_of(old self, world)
+  claim if (old self).has_sound_pass(world) { @has_sound_pass(world) }
   claim if succeeds { (result is :at_goal) == world.is_goal(here) }
   claim if succeeds {
     (result is :no_route) == (@estimate(world, here) is :unreachable)
@@ -152,6 +154,7 @@ pub fn Learned.decide(
 
   @remember(area, corrected)
   proof learning_corrects(world, old self, self, area, corrected)
+  proof visits_stay_true(world, old self, self)
 
   first = corrected[0].best else return :no_route
   path = learning.best_links(area.links, corrected, max_steps)
@@ -175,9 +178,11 @@ pub fn Learned.decide(
 fn Learned.remember(edit self, area: Neighborhood<State>, corrected: [Corrected]) {
   require corrected.size == area.nodes.size
   claim is_stored(old self, self, area, corrected, area.nodes.size)
+  claim identical(@pass, old @pass) and @keeps_numbers(old self)
 
   for number, node in area.nodes {
     invariant is_stored(old self, self, area, corrected, number)
+    invariant identical(@pass, old @pass) and @keeps_numbers(old self)
 
     estimate = corrected[number].estimate
     if estimate != node.estimate { @raise(area.states.key_at(number), estimate) }
@@ -192,6 +197,9 @@ fn Learned.raise(edit self, state: State, estimate: Estimate) {
 // Returns a table for a world that has changed in any way. It has no estimates, but its first pass
 // covers all of this table's states.
 pub fn Learned.carry_over(self) -> Learned<State> {
+  claim result.raised.is_empty() and result.pass.stage() is :over
+  claim every state: State { result.holds(state) == @holds(state) }
+
   Learned { raised: Map(), is_carried: true, aside: @states() }
 }
 
@@ -206,6 +214,8 @@ pub fn Learned.revise(edit self, world: any World of State, allowance: Limit) ->
   claim terminates
   claim never panics
   claim result.expanded == lookahead.moves_from.calls.size and result.expanded <= allowance
+  claim @is_no_lower_than(old self, world)
+  claim @is_as_safe_as(old self, world)
 
   if @pass.stage() is :over { @pass.reset(@states().size) }
 
@@ -213,6 +223,7 @@ pub fn Learned.revise(edit self, world: any World of State, allowance: Limit) ->
   for _turn in 0..allowance {
     invariant expanded == lookahead.moves_from.calls.size and expanded <= _turn
     invariant @pass.covered <= @states().size
+    invariant @is_no_lower_than(old self, world) and @is_as_safe_as(old self, world)
 
     match @pass.stage() {
       :preparing => @pass.prepare()
@@ -235,6 +246,8 @@ pub fn Learned.revise(edit self, world: any World of State, allowance: Limit) ->
 // Returns whether the state had to be expanded.
 fn Learned.visit_next(edit self, world: any World of State) -> Bool {
   require @pass.stage() is :visiting
+  claim identical(@raised, old @raised)
+  claim if (old self).has_sound_pass(world) { @has_sound_pass(world) }
 
   state = @states().key_at(@pass.visited)
   estimate = @estimate(world, state)
@@ -258,14 +271,18 @@ fn Learned.exit_for(self, world: any World of State, move: Move<State>) -> Exit 
 
 fn Learned.store_next(edit self, world: any World of State) {
   require @pass.stage() is :storing
+  claim @is_no_lower_than(old self, world)
+  claim @is_as_safe_as(old self, world)
 
   state = copy @states().key_at(@pass.stored)
   revised = @pass.next_result()
+  proof result_is_safe(world, old self, old @pass.stored)
 
   // Since the visit, `decide` may have learned more than the pass did.
   :about(now) = @estimate(world, state) else return
   if revised is :about(distance) and distance <= now { return }
   @raise(state, revised)
+  proof visits_stay_true(world, old self, self)
 }
 
 // The claims above are written in terms of these definitions.
@@ -417,6 +434,57 @@ pub spec fn Learned.corrects(
     and (now == was or every move in world.moves(state) {
       now.is_at_most_sum(move.cost, @estimate(world, move.to))
     })
+}
+
+// The state is raised or set aside, so the next pass to begin covers it.
+pub spec fn Learned.holds(self, state: State) -> Bool {
+  @raised.has(state) or (@is_carried and @aside.has(state))
+}
+
+pub spec fn Learned.is_no_lower_than(
+  self,
+  earlier: Learned<State>,
+  world: any World of State,
+) -> Bool {
+  every state: State {
+    earlier.estimate(world, state).is_at_most(@estimate(world, state))
+  }
+}
+
+// If the earlier table's pass was sound, so is this one's, and no estimate has gone further past
+// the truth than the earlier table's worst.
+pub spec fn Learned.is_as_safe_as(
+  self,
+  earlier: Learned<State>,
+  world: any World of State,
+) -> Bool {
+  not earlier.has_sound_pass(world)
+    or (@has_sound_pass(world) and every excess: Distance {
+      if is_high_by_at_most(earlier, world, excess) { is_high_by_at_most(self, world, excess) }
+    })
+}
+
+// What a pass has seen so far makes no goal look farther than this world and this table do.
+pub spec fn Learned.has_sound_pass(self, world: any World of State) -> Bool {
+  every n, visit in @pass.visits { @is_true_visit(world, n, visit) }
+}
+
+pub spec fn is_high_by_at_most<State: Key + Copy + Owned>(
+  learned: Learned<State>,
+  world: any World of State,
+  excess: Int,
+) -> Bool {
+  every start: State {
+    every route: List<Move<State>> {
+      if reaches_goal(world, start, route) {
+        learned.estimate(world, start) is :about(distance) and distance <= cost_of(route) + excess
+      }
+    }
+  }
+}
+
+pub spec fn cost_of<State: Key + Copy + Owned>(route: [Move<State>]) -> Int {
+  route.sum(move => move.cost)
 }
 
 // In these two, unreachable counts as infinity.

@@ -5,7 +5,8 @@ part proofs/routes, proofs/arrival
 import ./listed { Listed }
 import ./lookahead { explore, moves_from }
 import ./movenow {
-  Bounds, Decision, Distance, Learned, Limit, Move, Revision, end_of, is_way_out, reaches_goal,
+  Bounds, Decision, Distance, Learned, Limit, Move, Revision, cost_of, end_of, is_high_by_at_most,
+  is_way_out, reaches_goal,
 }
 
 pub type Route = List<Move<Int>>
@@ -59,6 +60,9 @@ pub fn decide(
     every route: Route { not reaches_goal(world, here, route) }
   }
 
+  // It may be called in the middle of a pass.
+  claim if (old learned).has_sound_pass(world) { learned.has_sound_pass(world) }
+
   decision = learned.decide(world, here, allowance, max_steps)
   proof correcting_is_safe(world, old learned, learned)
   decision
@@ -83,23 +87,56 @@ pub fn decide_watched(
 }
 
 pub fn revise(edit learned: Learned<Int>, world: Listed, allowance: Limit) -> Revision {
+  spec is_sound = (old learned).has_sound_pass(world)
+
   claim terminates
   claim never panics
+
+  // No estimate falls.
+  claim every state: Int {
+    (old learned).estimate(world, state).is_at_most(learned.estimate(world, state))
+  }
+
+  claim if is_sound { learned.has_sound_pass(world) }
+  claim if is_sound and is_admissible(old learned, world) { is_admissible(learned, world) }
+  claim if is_sound and loses_no_route(old learned, world) { loses_no_route(learned, world) }
+  claim every excess: Distance {
+    if is_sound and is_high_by_at_most(old learned, world, excess) {
+      is_high_by_at_most(learned, world, excess)
+    }
+  }
+
+  // Those two rules are this one with no excess, and with the most.
+  prove is_admissible(learned, world) == is_high_by_at_most(learned, world, 0)
+  prove loses_no_route(learned, world) == is_high_by_at_most(learned, world, Int.max_value())
+  learned.revise(world, allowance)
+}
+
+pub fn revise_watched(edit learned: Learned<Int>, world: Listed, allowance: Limit) -> Revision {
   claim Listed.moves.calls.size <= allowance and result.expanded == moves_from.calls.size
 
   learned.revise(world, allowance)
 }
 
-pub fn carry_over(learned: Learned<Int>) -> Learned<Int> {
+// Whatever the table and the new world are, the result meets the conditions that a new table does.
+pub fn carry_over(learned: Learned<Int>, _world: Listed) -> Learned<Int> {
   claim terminates
   claim never panics
+  claim Listed.moves never called
+  claim result.raised.is_empty()
+    and result.has_sound_pass(_world)
+    and loses_no_route(result, _world)
+  claim if guesses_low(_world) { is_admissible(result, _world) }
+
+  // No state is lost.
+  claim every state: Int { result.holds(state) == learned.holds(state) }
 
   learned.carry_over()
 }
 
 // A new table meets the conditions above, and each call keeps them, so they hold after any calls.
 pub fn new_table(_world: Listed) -> Learned<Int> {
-  claim loses_no_route(result, _world)
+  claim loses_no_route(result, _world) and result.has_sound_pass(_world)
   claim if guesses_low(_world) { is_admissible(result, _world) }
   claim every highest: Distance {
     if every state: Int { _world.estimate(state) <= highest } {
@@ -172,21 +209,12 @@ pub spec fn is_closed(world: Listed, states: [Int]) -> Bool {
   }
 }
 
-pub spec fn is_high_by_at_most(learned: Learned<Int>, world: Listed, excess: Int) -> Bool {
-  every start: Int {
-    every route: Route {
-      if reaches_goal(world, start, route) {
-        learned.estimate(world, start) is :about(distance) and distance <= cost_of(route) + excess
-      }
-    }
-  }
-}
-
 // A table stays low enough, and loses no route, if moves vanish or get dearer between calls.
 pub proof fn table_outlasts_harder_moves(learned: Learned<Int>, earlier: Listed, later: Listed) {
   require is_no_easier(later, earlier)
   claim if is_admissible(learned, earlier) { is_admissible(learned, later) }
   claim if loses_no_route(learned, earlier) { loses_no_route(learned, later) }
+  claim if learned.has_sound_pass(earlier) { learned.has_sound_pass(later) }
 
   prove every start: Int {
     every route: Route { allows_later_route(learned, earlier, later, start, route) }
@@ -234,8 +262,6 @@ pub spec fn is_no_easier(later: Listed, earlier: Listed) -> Bool {
       }
   }
 }
-
-pub spec fn cost_of(route: [Move<Int>]) -> Int { route.sum(move => move.cost) }
 
 // No estimate of the user's is above the cost of any route to a goal.
 pub spec fn guesses_low(world: Listed) -> Bool {
