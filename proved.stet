@@ -127,6 +127,11 @@ pub fn carry_over(learned: Learned<Int>, _world: Listed) -> Learned<Int> {
     and result.has_sound_pass(_world)
     and loses_no_route(result, _world)
   claim if guesses_low(_world) { is_admissible(result, _world) }
+  claim every highest: Distance {
+    if every state: Int { _world.estimate(state) <= highest } {
+      is_high_by_at_most(result, _world, highest)
+    }
+  }
 
   // No state is lost.
   claim every state: Int { result.holds(state) == learned.holds(state) }
@@ -152,17 +157,21 @@ pub fn new_table(_world: Listed) -> Learned<Int> {
   Learned.new()
 }
 
-// The agent works its way out of dead ends. Returns where it is when it stops.
+// The agent works its way out of dead ends, whether or not it's `revising` on each tick. Returns
+// where it is when it stops.
 pub fn travel(
   edit learned: Learned<Int>,
   world: Listed,
   start: Int,
   allowance: Limit,
   max_steps: Limit,
+  revising: Limit?,
   max_ticks: Size,
   _region: Region,
 ) -> Int {
-  spec has_no_trap = _region.is_safe(old learned, world) and _region.states.has(start)
+  spec has_no_trap = _region.is_safe(old learned, world)
+    and _region.states.has(start)
+    and (revising is none or (old learned).has_sound_pass(world))
 
   claim if has_no_trap and _region.farthest + _region.excess <= Int.max_value() { succeeds }
   claim if has_no_trap
@@ -175,6 +184,13 @@ pub fn travel(
   for _tick in 0..max_ticks {
     invariant if has_no_trap { _region.is_safe(learned, world) and _region.states.has(here) }
     invariant if has_no_trap { progress(learned, world, _region.states, here) >= _tick }
+    invariant if has_no_trap { revising is none or learned.has_sound_pass(world) }
+
+    if revising is some(slice) {
+      spec unrevised = learned
+      _ = learned.revise(world, slice)
+      proof revising_loses_no_progress(world, unrevised, learned, _region, here)
+    }
 
     spec before = learned
     proof a_route_fits(learned, world, _region, here)

@@ -42,6 +42,27 @@ proof fn each_call_makes_progress(
   if has_estimates(after, world, states) { total_rises(world, before, after, states, here) }
 }
 
+proof fn revising_loses_no_progress(
+  world: Listed,
+  before: Learned<Int>,
+  after: Learned<Int>,
+  region: Region,
+  here: Int,
+) {
+  require after.is_no_lower_than(before, world), after.is_as_safe_as(before, world)
+  claim if region.is_safe(before, world)
+      and before.has_sound_pass(world)
+      and region.states.has(here) {
+    region.is_safe(after, world)
+      and progress(after, world, region.states, here)
+        >= progress(before, world, region.states, here)
+  }
+
+  if has_estimates(after, world, region.states) {
+    total_rises(world, before, after, region.states, here)
+  }
+}
+
 proof fn steps_go_downhill(
   learned: Learned<Int>,
   world: Listed,
@@ -66,14 +87,14 @@ proof fn total_rises(
   states: [Int],
   here: Int,
 ) {
-  require after.is_correction_of(before, world), has_estimates(after, world, states)
+  require after.is_no_lower_than(before, world), has_estimates(after, world, states)
   claim total_height(after, world, states) >= total_height(before, world, states)
   claim if states.has(here) {
     progress(after, world, states, here) >= progress(before, world, states, here)
   }
 
   first = states.first() else return
-  prove after.corrects(before, world, first)
+  prove before.estimate(world, first).is_at_most(after.estimate(world, first))
   total_rises(world, before, after, states[1..], here)
 }
 
