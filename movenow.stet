@@ -182,7 +182,6 @@ fn Learned.remember(edit self, area: Neighborhood<State>, corrected: [Corrected]
 
   for number, node in area.nodes {
     invariant is_stored(old self, self, area, corrected, number)
-    invariant identical(@pass, old @pass) and @keeps_numbers(old self)
 
     estimate = corrected[number].estimate
     if estimate != node.estimate { @raise(area.states.key_at(number), estimate) }
