@@ -56,4 +56,5 @@
 - `carry_over` expands nothing, and takes about as long as a copy at most. The new table has nothing
   raised and no pass under way. Every state that was raised, unreachable or set aside is set aside
   in it, until a pass ends.
-- Saving and `==` concern estimates only. A loaded table has nothing set aside and no pass under way.
+- Saving and `==` concern estimates only. A loaded table has nothing set aside and no pass under
+  way.
