@@ -1,30 +1,34 @@
 # Notes
 
 ## Open questions
-- **Whose moves limit the work of a `revise` that expands nothing?** The ticket says that a call's
-  work follows "those states' moves", but most of a pass comes after its expansions. Here each unit
-  of allowance then pays for the average number of moves of a covered state, however many lead into
-  one of them. Each of those may use a heap, which adds the logarithm of the table's size.
+- **Does `decide_around` wait or fail, if the only free ways onward are too long for an Int?** Say
+  that someone blocks the path, and the only other move is into a pit with the largest estimate.
+  Without the blocked move `decide` would fail, but rule 8 allows that only if even the best way
+  onward is too long. So here it waits. It fails just when there's a free way onward and every way,
+  free or not, is too long.
 
 ## Rules that must always hold
-1. No call of `decide` or `revise` expands more states than its allowance.
-2. Each step is a legal move from where the step before it ended.
-3. The steps lead toward the most promising frontier state.
+1. No call expands more states than its allowance.
+2. Each step is a legal move from where the step before it ended, and none enters an occupied state.
+3. The steps lead toward the most promising frontier state, by the moves that aren't into an
+   occupied state.
 4. No table's estimates ever fall. Carrying one over makes another, and leaves it as it was.
 5. A learned estimate never exceeds the true distance, if the user's estimates didn't.
 6. The agent is never told that there's no route when there is one.
 7. The agent works its way out of dead ends: in a finite world where a goal can always still be
    reached, it arrives, however poor the estimates and however small the allowance, unless a
-   call fails.
-8. Every call ends without a panic. Only `decide` can fail, and only if even its best way onward
-   looks longer than an Int can hold. A call that fails changes nothing.
+   call fails. Here and in rule 10, that's promised only once other characters are out of the way.
+8. Every call ends without a panic. Only `decide` and `decide_around` can fail, and only if even the
+   best way onward looks longer than an Int can hold. A call that fails changes nothing.
 9. Rules 5 and 6 hold in the present world through any mix of calls, even in the middle of a pass.
    Moves may vanish or get dearer between calls. After any other change, the caller has to carry the
-   table over, since a table doesn't notice.
+   table over, since a table doesn't notice. Who stands where is no part of the world: a true
+   distance or a route may go through an occupied state.
 10. In a finite world that has stopped changing, an agent that revises and decides on every tick
     ends its trip: it arrives, or gets `:no_route` if it's cut off, unless a call fails. Without
     `revise`, the caller limits the trip. Arrival isn't promised in an endless world, or past a
     one-way trap.
+11. With nothing occupied, `decide_around` gives just the answer and the table that `decide` does.
 
 ## Other rules
 - The most promising frontier state is the one that's reached by always taking the move with the
@@ -42,6 +46,13 @@
   the lower estimate, and then the one that the world listed first.
 - A plan stops at the frontier, even if `max_steps` would allow more.
 - A state that's found to have no route is remembered as unreachable, and never expanded again.
+- `decide_around` expands the states, and picks the plan, that `decide` would without the moves into
+  occupied states. `here` never counts as occupied. Its work doesn't grow with the set's size.
+- It learns from all the moves of the states that it expanded, with each occupied state at the
+  frontier. So a detour or a wait never gets into the table, and the plan goes by corrected
+  estimates of its own, which aren't kept.
+- With no plan, it gives `:no_route` if there'd be no way onward even with the others gone, and
+  otherwise `:wait`. An occupied state that's known to be unreachable isn't a way onward.
 - A table is saved as a list of (state, distance) pairs, with none for unreachable. One that repeats
   a state or has a negative distance is refused. Nothing checks that it was learned in this world.
 - A pass of `revise` covers the states that are raised or set aside at its first call. It expands
@@ -52,7 +63,8 @@
   unchanged, and only estimates that rose get entries. With `decide` between the slices, estimates
   end at least that high, if the world stayed the same.
 - A pass over n states takes at most 4 × ⌈n / allowance⌉ + 1 calls. The work of each follows its
-  allowance and not the table's size, apart from storage growing.
+  allowance and not the table's size, apart from storage growing. In one that expands nothing, each
+  unit of allowance pays for the covered states' average number of moves, and each may use a heap.
 - `carry_over` expands nothing, and takes about as long as a copy at most. The new table has nothing
   raised and no pass under way. Every state that was raised, unreachable or set aside is set aside
   in it, until a pass ends.
