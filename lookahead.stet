@@ -1,5 +1,5 @@
 // Explores the neighborhood of a state by A*, until the allowance is spent or a goal comes first.
-// A state that looks farther than an Int can hold is left at the frontier.
+// A state that's occupied, or looks farther than an Int can hold, is left at the frontier.
 //
 // States are numbered as they're found, from 0 for the start, so that later work needn't hash them.
 part proofs/lookahead_terms
@@ -22,11 +22,13 @@ pub data Neighborhood<State: Key + Copy + Owned> {
   links: List<Link> = [],  // Every move out of an expanded state.
 } where nodes.size == states.size and are_linked(nodes, links)
 
+// The start is expanded even if it's in `occupied`.
 pub fn explore<State: Key + Copy + Owned>(
   world: any World of State,
   learned: Learned<State>,
   start: State,
   allowance: Limit,
+  occupied: Set<State> = Set(),
 ) -> Neighborhood<State> {
   claim terminates
   claim moves_from.calls.size <= allowance
@@ -70,13 +72,26 @@ pub fn explore<State: Key + Copy + Owned>(
 
       // Expanding a state again when a cheaper way to it turns up would add no link.
       node = area.nodes[link.to]
-      if node.kind is not :expanded and next.traveled.checked_add(link.cost) is some(traveled) {
+      if node.kind is :expanded or area.is_occupied(link.to, occupied) { continue }
+      if next.traveled.checked_add(link.cost) is some(traveled) {
         queue.offer(link.to, traveled, node.estimate)
       }
     }
   }
 
   area
+}
+
+// The start never counts as occupied.
+fn Neighborhood.is_occupied(self, node: Size, occupied: Set<State>) -> Bool {
+  require node < @states.size
+
+  node > 0 and occupied.has(@states.key_at(node))
+}
+
+// Drops the links into occupied states. The rest keep their order, which breaks ties.
+pub fn Neighborhood.close_off(edit self, occupied: Set<State>) {
+  @links = @links.filter(link => not @is_occupied(link.to, occupied))
 }
 
 // Returns a state's number, and adds the state if it's new.

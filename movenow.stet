@@ -10,7 +10,7 @@ must terminate
 part proofs/table, proofs/target, proofs/overflow, proofs/revision
 
 import ./learning { Corrected }
-import ./lookahead { Neighborhood }
+import ./lookahead { Link, Neighborhood }
 import ./pass { Exit, Pass, Visit }
 
 // Costs are whole numbers so that sums are exact. Rounding could lift an estimate past the truth.
@@ -42,6 +42,10 @@ pub fn Estimate.distance(self) -> Distance? {
 
 // `no_route` is certain, but it's only given once a call can see that there's no way out.
 pub type Decision<State> = go(Plan<State>) | at_goal | no_route
+
+// What `decide_around` answers. `wait` means that the only way onward is through an occupied state.
+// It isn't a case of Decision, since every match on what `decide` answers would need an arm for it.
+pub type DecisionAround<State> = go(Plan<State>) | wait | at_goal | no_route
 
 pub data Plan<State> {
   steps: List<Move<State>>,  // The moves to make now, in order. There's at least one.
@@ -158,9 +162,7 @@ pub fn Learned.decide(
 
   first = corrected[0].best else return :no_route
   path = learning.best_links(area.links, corrected, max_steps)
-  steps = path.map(link => Move<State> { to: area.states.key_at(link.to), cost: link.cost })
-  expanded = lookahead.count_expanded(area.nodes)
-  plan = Plan { steps, target: area.states.key_at(first.target), expanded }
+  plan = plan_along(area, path, first.target)
   proof plan_heads_for_best_target(
     world,
     old self,
@@ -173,6 +175,44 @@ pub fn Learned.decide(
     plan,
   )
   :go(plan)
+}
+
+// Picks the plan that `decide` would if the moves into `occupied` states weren't there. `here`
+// never counts as occupied, so all the characters can use one set.
+pub fn Learned.decide_around(
+  edit self,
+  world: any World of State,
+  here: State,
+  occupied: Set<State>,
+  allowance: Limit,
+  max_steps: Limit = 1,
+) -> DecisionAround<State> fails Overflow {
+  if world.is_goal(here) { return :at_goal }
+  var area = lookahead.explore(world, self, here, allowance, occupied)
+
+  // The others will move on, so the table learns from every move. Only the plan goes round them.
+  corrected = learning.correct(area.nodes, area.links)
+  area.close_off(occupied)
+  around = learning.correct(area.nodes, area.links)
+  if corrected[0].is_too_far() and around[0].is_too_far() { fail Overflow {} }
+
+  @remember(area, corrected)
+  if corrected[0].estimate is :unreachable { return :no_route }
+
+  first = around[0].best else return :wait
+  path = learning.best_links(area.links, around, max_steps)
+  :go(plan_along(area, path, first.target))
+}
+
+// This is inline so that its indexes are proved from what its callers know.
+inline fn plan_along<State: Key + Copy + Owned>(
+  area: Neighborhood<State>,
+  path: [Link],
+  target: Size,
+) -> Plan<State> {
+  steps = path.map(link => Move<State> { to: area.states.key_at(link.to), cost: link.cost })
+  expanded = lookahead.count_expanded(area.nodes)
+  Plan { steps, target: area.states.key_at(target), expanded }
 }
 
 fn Learned.remember(edit self, area: Neighborhood<State>, corrected: [Corrected]) {
