@@ -4,7 +4,7 @@ import random
 import ./listed { Listed }
 import ./model { endless }
 import ./movenow { Cost, Distance, Learned, Move, Plan, World }
-import ./samples { Guesses, sample }
+import ./samples { Guesses, crowd, sample }
 
 // `most` in the small world is the largest Int in this one, and a higher guess is cut down to it.
 type Magnified { world: Listed, most: Int } where most > 0 and Int.max_value() % most == 0
@@ -72,6 +72,57 @@ test "a call plans as if sums had no limit, and fails just when its best way is 
     var learned = Learned<Int>.new()
     for _ in 0..8 {
       check_call(Magnified { world: drawn.world, most }, drawn.truth.size, edit learned, edit rng)
+    }
+  }
+}
+
+fn check_call_around(
+  huge: Magnified,
+  size: Size,
+  edit learned: Learned<Int>,
+  edit rng: random.Rng,
+) {
+  (here, allowance, max_steps) = (rng.below(size), 1 + rng.below(9), 1 + rng.below(5))
+  occupied = crowd(edit rng, size)
+  open = model.without(huge.world, occupied, here)
+  before = huge.estimates(learned, size)
+  inside = model.expansions(open, before, here, allowance, huge.most)
+  exact = model.corrected(huge.world, before, inside)
+  around = model.corrected(open, before, inside)
+  is_too_far = huge.most < exact[here] and around[here] < endless
+
+  decision = learned.decide_around(huge, here, occupied, allowance, max_steps) catch _ {
+    expect is_too_far and huge.estimates(learned, size) == before
+    return
+  }
+
+  expect not is_too_far
+  expect huge.estimates(learned, size) == huge.capped(exact)
+
+  if exact[here] == endless {
+    expect decision == :no_route
+  } else if huge.world.is_goal(here) {
+    expect decision == :at_goal
+  } else if around[here] > huge.most {
+    expect decision == :wait
+  } else {
+    route = model.route(open, around, inside, here)
+    steps = route.first_items(max_steps).map(move => huge.enlarge(move))
+    expect decision == :go(Plan { steps, target: route[route.size - 1].to, expanded: inside.size })
+  }
+}
+
+test "a call that goes round others fails only if the ways through them are too far as well" (
+  seed: u32,
+) {
+  (guesses, most) = (each(Guesses.all), each(7, 49))
+  var rng = random.new(seed)
+  for _ in 0..10 {
+    drawn = sample(edit rng, guesses, is_safe: false)
+    huge = Magnified { world: drawn.world, most }
+    var learned = Learned<Int>.new()
+    for _ in 0..8 {
+      check_call_around(huge, drawn.truth.size, edit learned, edit rng)
     }
   }
 }

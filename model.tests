@@ -66,6 +66,16 @@ pub fn route(world: Listed, after: [Int], inside: [Int], from: Int) -> List<Move
   }) else panic("a state that has an estimate has a way out")
 }
 
+// The world that `decide_around` plans in. It learns in the whole one.
+pub fn without(world: Listed, occupied: Set<Int>, here: Int) -> Listed {
+  var open = world
+  for _, edit moves in open.exits {
+    moves.retain(move => move.to == here or not occupied.has(move.to))
+  }
+
+  open
+}
+
 // The states that a pass expands, of those that it covers.
 pub fn revisited(world: Listed, before: [Int], covered: Set<Int>) -> List<Int> {
   covered.keys().filter(state => not world.is_goal(state) and before[state] != endless).sorted()

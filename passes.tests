@@ -3,7 +3,7 @@ import json
 import random
 import ./model { endless }
 import ./movenow { Learned, Limit }
-import ./samples { Guesses, Sample, sample }
+import ./samples { Guesses, Sample, crowd, sample }
 import ./watched { Notebook, Watch, Watched, estimates }
 
 // No sample has more states. A smaller one has no moves from the others, which a table may hold.
@@ -29,6 +29,12 @@ fn Agent.entries(self) -> Set<Int> { Set.of(@learned.raised.keys()) }
 
 fn Agent.decide(edit self, here: Int, allowance: Limit) {
   decision = @learned.decide(@drawn.world, here, allowance)
+  expect decision is not :no_route or @drawn.truth[here] is none
+  if edit @pass is some(pass) { pass.has_decided = true }
+}
+
+fn Agent.decide_around(edit self, here: Int, occupied: Set<Int>, allowance: Limit) {
+  decision = @learned.decide_around(@drawn.world, here, occupied, allowance)
   expect decision is not :no_route or @drawn.truth[here] is none
   if edit @pass is some(pass) { pass.has_decided = true }
 }
@@ -100,7 +106,7 @@ test "through any mix of calls and changes, a pass does what the model says" (se
   var agent = Agent { drawn: sample(edit rng, guesses, is_safe: false), learned: Learned.new() }
   for _ in 0..200 {
     var before = agent.estimates()
-    match rng.below(40) {
+    match rng.below(44) {
       0..=2 => {
         agent = agent.carry_over(sample(edit rng, guesses, is_safe: false))
         before = agent.estimates()
@@ -108,6 +114,10 @@ test "through any mix of calls and changes, a pass does what the model says" (se
       3 => agent = agent.reloaded()
       4..=5 => agent.meet_harder_moves(edit rng)
       6..=12 => agent.decide(rng.below(agent.drawn.truth.size), 1 + rng.below(4))
+      13..=16 => {
+        (here, occupied) = (rng.below(agent.drawn.truth.size), crowd(edit rng, size))
+        agent.decide_around(here, occupied, 1 + rng.below(4))
+      }
       else => agent.revise(1 + rng.below(12))
     }
 

@@ -50,6 +50,11 @@ pub fn Sample.made_harder(self, edit rng: random.Rng) -> Sample {
   Sample { world, truth: distances(@truth.size, roads, goals) }
 }
 
+// Up to about half of a sample's states.
+pub fn crowd(edit rng: random.Rng, size: Size) -> Set<Int> {
+  Set.of(List<Int>.filled_by(rng.below(2 + size / 2), _ => rng.below(size)))
+}
+
 fn distances(size: Size, roads: [(Int, Int, Cost)], goals: [Int]) -> List<Int?> {
   var known = List<Int?>.filled_by(size, state => if goals.has(state) { 0 } else { none })
   for _ in 0..size {

@@ -1,0 +1,122 @@
+// Checks calls of `decide_around` in random crowds, against `decide` and against the slow model.
+import random
+import ./listed { Listed }
+import ./model { endless }
+import ./movenow { Decision, DecisionAround, Learned, Limit, Plan }
+import ./samples { Guesses, crowd, sample }
+import ./watched { Notebook, Watch, Watched, estimates }
+
+// All that a call is given.
+type Call {
+  learned: Learned<Int>,
+  world: Listed,
+  size: Size,
+  here: Int,
+  occupied: Set<Int>,
+  allowance: Limit,
+  max_steps: Limit,
+}
+
+type Outcome { decision: DecisionAround<Int>, inside: List<Int>, learned: Learned<Int> }
+
+fn Call.around(self, occupied: Set<Int>) -> Outcome {
+  var learned = @learned, notebook = Notebook {}
+  decision = with Watch = edit notebook {
+    learned.decide_around(Watched { world: @world }, @here, occupied, @allowance, @max_steps)
+  }
+
+  Outcome { decision, inside: notebook.states, learned }
+}
+
+fn Call.alone_in(self, world: Listed) -> Outcome {
+  var learned = @learned, notebook = Notebook {}
+  decision = with Watch = edit notebook {
+    learned.decide(Watched { world }, @here, @allowance, @max_steps)
+  }
+
+  Outcome { decision: widened(decision), inside: notebook.states, learned }
+}
+
+fn widened(decision: Decision<Int>) -> DecisionAround<Int> {
+  match decision {
+    :go(plan) => :go(plan)
+    :at_goal => :at_goal
+    :no_route => :no_route
+  }
+}
+
+// Calls from random states in each of several worlds. Each has the table that the last one left.
+fn calls(seed: u32, guesses: Guesses) -> List<Call> {
+  var rng = random.new(seed), made = List<Call>()
+  for _ in 0..10 {
+    drawn = sample(edit rng, guesses, is_safe: false)
+    (world, size) = (drawn.world, drawn.truth.size)
+    var learned = Learned<Int>.new()
+    for _ in 0..8 {
+      (here, occupied) = (rng.below(size), crowd(edit rng, size))
+      (allowance, max_steps) = (1 + rng.below(9), 1 + rng.below(5))
+      call = Call { learned, world, size, here, occupied, allowance, max_steps }
+      learned = call.around(occupied).learned
+      made.push(call)
+    }
+  }
+
+  made
+}
+
+test "it expands and plans as `decide` does without the moves into occupied states" (seed: u32) {
+  for call in calls(seed, each(Guesses.all)) {
+    around = call.around(call.occupied)
+    alone = call.alone_in(model.without(call.world, call.occupied, call.here))
+    expect around.inside == alone.inside
+    expect alone.decision == if around.decision is :wait { :no_route } else { around.decision }
+  }
+}
+
+test "with nobody else about, the answer and the table are those of `decide`" (seed: u32) {
+  for call in calls(seed, each(Guesses.all)) {
+    alone = call.alone_in(call.world)
+    expect call.around(Set()) == alone
+    expect call.around(Set.of([call.here])) == alone
+  }
+}
+
+test "occupied states that the lookahead doesn't meet make no difference" (seed: u32) {
+  for call in calls(seed, each(Guesses.all)) {
+    around = call.around(call.occupied)
+    met = around.inside.flat_map(state => call.world.moves(state).map(move => move.to))
+    var packed = Set<Int>()
+    for state in 0..call.size {
+      if call.occupied.has(state) or not met.has(state) { packed.add(state) }
+    }
+
+    expect call.around(packed) == around
+  }
+}
+
+test "its expansions, its answer and what it learns are the model's" (seed: u32) {
+  for call in calls(seed, each(Guesses.all)) {
+    (world, here) = (call.world, call.here)
+    open = model.without(world, call.occupied, here)
+    before = estimates(call.learned, world, call.size)
+    inside = model.expansions(open, before, here, call.allowance)
+    after = model.corrected(world, before, inside)
+    around = model.corrected(open, before, inside)
+
+    outcome = call.around(call.occupied)
+    expect outcome.inside == inside
+    expect estimates(outcome.learned, world, call.size) == after
+
+    if world.is_goal(here) {
+      expect outcome.decision == :at_goal
+    } else if after[here] == endless {
+      expect outcome.decision == :no_route
+    } else if around[here] == endless {
+      expect outcome.decision == :wait
+    } else {
+      route = model.route(open, around, inside, here)
+      (steps, target) = (route.first_items(call.max_steps), route[route.size - 1].to)
+      expect outcome.decision == :go(Plan { steps, target, expanded: inside.size })
+    }
+  }
+}
