@@ -38,6 +38,7 @@ pub fn explore<State: Key + Copy + Owned>(
     (node.kind is :expanded) == (moves_from<State>(_, result.states.key_at(n)) called)
   }
 
+  claim every moves_from<State>(_, state) returned _ { state == start or not occupied.has(state) }
   claim result.nodes.size > 0
   claim result.mirrors(world, learned) and result.begins_at(start)
   claim result.nodes[0].kind is not :frontier or result.nodes[0].estimate is :unreachable
@@ -52,10 +53,14 @@ pub fn explore<State: Key + Copy + Owned>(
       (node.kind is :expanded) == (moves_from<State>(_, area.states.key_at(n)) called)
     }
 
-    invariant every moves_from<State>(_, state) returned _ { area.states.has(state) }
+    invariant every moves_from<State>(_, state) returned _ {
+      area.states.has(state) and (state == start or not occupied.has(state))
+    }
+
     invariant area.nodes.size > 0 and queue.cheapest.size <= area.nodes.size
     invariant area.mirrors(world, learned) and area.begins_at(start)
     invariant queue.has_only_open(area.nodes)
+    invariant queue.has_only_free(area, occupied)
     invariant (area.nodes[0].kind is :expanded) == (_expanded > 0)
     invariant _expanded > 0 or area.nodes.size == 1
     invariant _expanded > 0 or queue.has(0) or area.nodes[0].estimate is :unreachable
@@ -68,7 +73,7 @@ pub fn explore<State: Key + Copy + Owned>(
     area.expand(world, learned, next.node)
     for link in area.links[known..] {
       invariant queue.cheapest.size <= area.nodes.size
-      invariant queue.has_only_open(area.nodes)
+      invariant queue.has_only_open(area.nodes), queue.has_only_free(area, occupied)
 
       // Expanding a state again when a cheaper way to it turns up would add no link.
       node = area.nodes[link.to]
@@ -170,6 +175,9 @@ type Entry { total: Distance, traveled: Distance, node: Size }
 
 fn Queue.offer(edit self, node: Size, traveled: Distance, estimate: Estimate) {
   claim @cheapest.size <= max(old @cheapest.size, node + 1)
+  claim every n in 0..@cheapest.size {
+    if @has(n) { (old self).has(n) or (n == node and estimate is :about(_)) }
+  }
 
   :about(left) = estimate else return
   total = traveled.checked_add(left) else return

@@ -187,16 +187,40 @@ pub fn Learned.decide_around(
   allowance: Limit,
   max_steps: Limit = 1,
 ) -> DecisionAround<State> fails Overflow {
+  claim terminates
+  claim never panics
+  claim every lookahead.moves_from<State>(_, state) returned _ {
+    state == here or not occupied.has(state)
+  }
+
+  claim lookahead.moves_from.calls.size <= allowance
+  claim if succeeds and result is :go(plan) { plan.expanded == lookahead.moves_from.calls.size }
+  claim if fails { identical(self, old self) }
+  claim if fails { @looks_too_far(world, here) }
+  claim if fails { @may_overflow(world, lookahead.moves_from.calls.size + 1) }
+  claim @is_correction_of(old self, world)
+  claim if (old self).has_sound_pass(world) { @has_sound_pass(world) }
+  claim if succeeds { (result is :at_goal) == world.is_goal(here) }
+  claim if succeeds {
+    (result is :no_route) == (@estimate(world, here) is :unreachable)
+  }
+
   if world.is_goal(here) { return :at_goal }
   var area = lookahead.explore(world, self, here, allowance, occupied)
+  spec whole = area
 
   // The others will move on, so the table learns from every move. Only the plan goes round them.
   corrected = learning.correct(area.nodes, area.links)
   area.close_off(occupied)
   around = learning.correct(area.nodes, area.links)
-  if corrected[0].is_too_far() and around[0].is_too_far() { fail Overflow {} }
+  if corrected[0].is_too_far() and around[0].is_too_far() {
+    proof every_route_looks_too_far(world, self, whole, corrected)
+    fail Overflow {}
+  }
 
   @remember(area, corrected)
+  proof learning_corrects(world, old self, self, whole, corrected)
+  proof visits_stay_true(world, old self, self)
   if corrected[0].estimate is :unreachable { return :no_route }
 
   first = around[0].best else return :wait

@@ -5,8 +5,8 @@ part proofs/routes, proofs/arrival
 import ./listed { Listed }
 import ./lookahead { explore, moves_from }
 import ./movenow {
-  Bounds, Decision, Distance, Learned, Limit, Move, Revision, cost_of, end_of, is_high_by_at_most,
-  is_way_out, reaches_goal,
+  Bounds, Decision, DecisionAround, Distance, Learned, Limit, Move, Revision, cost_of, end_of,
+  is_high_by_at_most, is_way_out, reaches_goal,
 }
 
 pub type Route = List<Move<Int>>
@@ -84,6 +84,60 @@ pub fn decide_watched(
   claim if fails { (old learned).may_overflow(world, moves_from.calls.size + 1) }
 
   learned.decide(world, here, allowance, max_steps)
+}
+
+// The rules for the table are about the whole world, whoever is standing in it.
+pub fn decide_around(
+  edit learned: Learned<Int>,
+  world: Listed,
+  here: Int,
+  occupied: Set<Int>,
+  allowance: Limit,
+  max_steps: Limit,
+) -> DecisionAround<Int> {
+  claim terminates
+  claim never panics
+  claim if fails {
+    identical(learned, old learned) and (old learned).looks_too_far(world, here)
+  }
+
+  claim if succeeds { (result is :at_goal) == world.is_goal(here) }
+
+  claim learned.is_no_lower_than(old learned, world)
+  claim if is_admissible(old learned, world) { is_admissible(learned, world) }
+  claim every excess: Distance {
+    if is_high_by_at_most(old learned, world, excess) { is_high_by_at_most(learned, world, excess) }
+  }
+
+  claim if is_consistent(old learned, world) { is_consistent(learned, world) }
+  claim if loses_no_route(old learned, world) { loses_no_route(learned, world) }
+  claim if loses_no_route(old learned, world) and succeeds and result is :no_route {
+    every route: Route { not reaches_goal(world, here, route) }
+  }
+
+  claim if (old learned).has_sound_pass(world) { learned.has_sound_pass(world) }
+
+  decision = learned.decide_around(world, here, occupied, allowance, max_steps)
+  proof correcting_is_safe(world, old learned, learned)
+  decision
+}
+
+pub fn decide_around_watched(
+  edit learned: Learned<Int>,
+  world: Listed,
+  here: Int,
+  occupied: Set<Int>,
+  allowance: Limit,
+  max_steps: Limit,
+) -> DecisionAround<Int> {
+  claim Listed.moves.calls.size <= allowance
+  claim if succeeds and result is :go(plan) { plan.expanded == moves_from.calls.size }
+  claim if fails { (old learned).may_overflow(world, moves_from.calls.size + 1) }
+
+  // No occupied state is expanded.
+  claim every moves_from<Int>(_, state) returned _ { state == here or not occupied.has(state) }
+
+  learned.decide_around(world, here, occupied, allowance, max_steps)
 }
 
 pub fn revise(edit learned: Learned<Int>, world: Listed, allowance: Limit) -> Revision {

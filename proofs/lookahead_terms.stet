@@ -80,6 +80,14 @@ spec fn Queue.has(self, node: Int) -> Bool {
   0 <= node < @cheapest.size and @cheapest[node] is not none
 }
 
+spec fn Queue.has_only_free<State: Key + Copy + Owned>(
+  self,
+  area: Neighborhood<State>,
+  occupied: Set<State>,
+) -> Bool {
+  every n in 0..area.nodes.size { not @has(n) or not area.is_occupied(n, occupied) }
+}
+
 spec fn Queue.has_only_open(self, nodes: [Node]) -> Bool {
   every n in 0..@cheapest.size {
     if @has(n) {
