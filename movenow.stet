@@ -7,7 +7,7 @@ pub module
 must not panic
 must terminate
 
-part proofs/table, proofs/target, proofs/overflow, proofs/revision
+part proofs/table, proofs/target, proofs/detour, proofs/overflow, proofs/revision
 
 import ./learning { Corrected }
 import ./lookahead { Link, Neighborhood }
@@ -205,6 +205,20 @@ pub fn Learned.decide_around(
     (result is :no_route) == (@estimate(world, here) is :unreachable)
   }
 
+  claim if succeeds and result is :go(plan) {
+    1 <= plan.steps.size <= max_steps and are_free_moves(world, here, occupied, plan.steps)
+  }
+
+  claim if succeeds and result is :go(plan) {
+    seen = lookahead.explore(world, old self, here, allowance, occupied)
+    (old self).takes_best_detour(world, seen.expanded_states(), here, occupied, max_steps, plan)
+  }
+
+  claim if succeeds and result is :wait {
+    seen = lookahead.explore(world, old self, here, allowance, occupied)
+    (old self).no_detour_beats(world, seen.expanded_states(), here, occupied, Int.max_value() + 1)
+  }
+
   if world.is_goal(here) { return :at_goal }
   var area = lookahead.explore(world, self, here, allowance, occupied)
   spec whole = area
@@ -223,9 +237,23 @@ pub fn Learned.decide_around(
   proof visits_stay_true(world, old self, self)
   if corrected[0].estimate is :unreachable { return :no_route }
 
+  spec inside = whole.expanded_states()
+  proof no_detour_looks_better(world, old self, area, around, inside, occupied)
   first = around[0].best else return :wait
   path = learning.best_links(area.links, around, max_steps)
-  :go(plan_along(area, path, first.target))
+  plan = plan_along(area, path, first.target)
+  proof plan_takes_best_detour(
+    world,
+    old self,
+    area,
+    around,
+    inside,
+    occupied,
+    path,
+    max_steps,
+    plan,
+  )
+  :go(plan)
 }
 
 // This is inline so that its indexes are proved from what its callers know.
@@ -376,6 +404,67 @@ pub spec fn Learned.heads_for_best_target(
         best <= outlook
       }
     }
+}
+
+// The steps begin a route through the expanded states to the plan's target, which enters no
+// occupied state. No other such way out of those states looks better.
+pub spec fn Learned.takes_best_detour(
+  self,
+  world: any World of State,
+  inside: [State],
+  here: State,
+  occupied: Set<State>,
+  max_steps: Int,
+  plan: Plan<State>,
+) -> Bool {
+  any way: Way<State> {
+    is_way_out(world, inside, here, way.moves)
+      and are_free_moves(world, here, occupied, way.moves)
+      and end_of(here, way.moves) == plan.target
+      and plan.steps.size == min(way.moves.size, max_steps)
+      and plan.steps.is_prefix_of(way.moves)
+      and @outlook(world, here, way.moves) is some(best)
+      and @no_detour_beats(world, inside, here, occupied, best)
+  }
+}
+
+// No way out of the expanded states looks shorter than `best`, unless someone else is on it.
+pub spec fn Learned.no_detour_beats(
+  self,
+  world: any World of State,
+  inside: [State],
+  here: State,
+  occupied: Set<State>,
+  best: Int,
+) -> Bool {
+  every other: Way<State> {
+    if is_way_out(world, inside, here, other.moves)
+        and meets_nobody(here, occupied, other.moves)
+        and @outlook(world, here, other.moves) is some(outlook) {
+      best <= outlook
+    }
+  }
+}
+
+pub spec fn meets_nobody<State: Key + Copy + Owned>(
+  here: State,
+  occupied: Set<State>,
+  moves: [Move<State>],
+) -> Bool {
+  every move in moves { move.to == here or not occupied.has(move.to) }
+}
+
+// Each step is a legal move from where the last one ended, and none enters an occupied state.
+pub spec fn are_free_moves<State: Key + Copy + Owned>(
+  world: any World of State,
+  start: State,
+  occupied: Set<State>,
+  steps: [Move<State>],
+) -> Bool {
+  every n, step in steps {
+    world.moves(if n == 0 { start } else { steps[n - 1].to }).has(step)
+      and not occupied.has(step.to)
+  }
 }
 
 // A list of moves, of any length.

@@ -5,8 +5,8 @@ part proofs/routes, proofs/arrival
 import ./listed { Listed }
 import ./lookahead { explore, moves_from }
 import ./movenow {
-  Bounds, Decision, DecisionAround, Distance, Learned, Limit, Move, Revision, cost_of, end_of,
-  is_high_by_at_most, is_way_out, reaches_goal,
+  Bounds, Decision, DecisionAround, Distance, Learned, Limit, Move, Revision, are_free_moves,
+  cost_of, end_of, is_high_by_at_most, is_way_out, reaches_goal,
 }
 
 pub type Route = List<Move<Int>>
@@ -102,6 +102,21 @@ pub fn decide_around(
   }
 
   claim if succeeds { (result is :at_goal) == world.is_goal(here) }
+  claim if succeeds and result is :go(plan) {
+    1 <= plan.steps.size <= max_steps and are_free_moves(world, here, occupied, plan.steps)
+  }
+
+  // The target is the most promising that it can get to without meeting anyone.
+  claim if succeeds and result is :go(plan) {
+    inside = explore(world, old learned, here, allowance, occupied).expanded_states()
+    (old learned).takes_best_detour(world, inside, here, occupied, max_steps, plan)
+  }
+
+  // It never stands still if it has a free way onward that fits in an Int.
+  claim if succeeds and result is :wait {
+    inside = explore(world, old learned, here, allowance, occupied).expanded_states()
+    (old learned).no_detour_beats(world, inside, here, occupied, Int.max_value() + 1)
+  }
 
   claim learned.is_no_lower_than(old learned, world)
   claim if is_admissible(old learned, world) { is_admissible(learned, world) }

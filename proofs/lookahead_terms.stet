@@ -22,6 +22,19 @@ pub spec fn Neighborhood.mirrors(self, world: any World of State, learned: Learn
   @has_true_nodes(world, learned) and @has_only_moves(world) and @has_all_moves(world)
 }
 
+// The same, but without the moves into occupied states.
+pub spec fn Neighborhood.mirrors_around(
+  self,
+  world: any World of State,
+  learned: Learned<State>,
+  occupied: Set<State>,
+) -> Bool {
+  @has_true_nodes(world, learned)
+    and @has_only_moves(world)
+    and (every link in @links { not @is_occupied(link.to, occupied) })
+    and @has_all_free_moves(world, occupied)
+}
+
 // It has the earlier neighborhood's nodes, with just `from` newly expanded.
 spec fn Neighborhood.extends(self, earlier: Neighborhood<State>, from: Int) -> Bool {
   every n, node in @nodes {
@@ -57,6 +70,22 @@ spec fn Neighborhood.has_all_moves(self, world: any World of State) -> Bool {
     if node.kind is :expanded {
       every move in world.moves(@states.key_at(n)) {
         any link in @links { @is_link_for(link, n, move) }
+      }
+    }
+  }
+}
+
+spec fn Neighborhood.has_all_free_moves(
+  self,
+  world: any World of State,
+  occupied: Set<State>,
+) -> Bool {
+  every n, node in @nodes {
+    if node.kind is :expanded {
+      every move in world.moves(@states.key_at(n)) {
+        if move.to == @states.key_at(0) or not occupied.has(move.to) {
+          any link in @links { @is_link_for(link, n, move) }
+        }
       }
     }
   }
