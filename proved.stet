@@ -155,6 +155,36 @@ pub fn decide_around_watched(
   learned.decide_around(world, here, occupied, allowance, max_steps)
 }
 
+// With nothing occupied, the answer and the table are just as `decide` gives them.
+pub fn decide_both_ways(
+  edit first: Learned<Int>,
+  edit second: Learned<Int>,
+  world: Listed,
+  here: Int,
+  allowance: Limit,
+  max_steps: Limit,
+) -> Bool {
+  claim if identical(old first, old second) { result and identical(first, second) }
+
+  alone: Decision<Int>? = first.decide(world, here, allowance, max_steps) catch _ { none }
+  around: DecisionAround<Int>? = second.decide_around(
+    world,
+    here,
+    Set(),
+    allowance,
+    max_steps,
+  ) catch _ {
+    none
+  }
+
+  match alone {
+    some(:go(plan)) => around == :go(plan)
+    some(:at_goal) => around == :at_goal
+    some(:no_route) => around == :no_route
+    none => around is none
+  }
+}
+
 pub fn revise(edit learned: Learned<Int>, world: Listed, allowance: Limit) -> Revision {
   spec is_sound = (old learned).has_sound_pass(world)
 
