@@ -16,8 +16,12 @@ fn Node.can_expand(self) -> Bool { @kind is :frontier and @estimate is :about(_)
 // A move between two numbered states.
 pub data Link { from: Size, to: Size, cost: Cost }
 
+// With `()` for this, `states` would share its lookup's code with a Set of occupied states. That
+// lookup then isn't inlined, which costs `decide` about 2%.
+pub data Found {}
+
 pub data Neighborhood<State: Key + Copy + Owned> {
-  states: Map<State, ()>,  // A state's number is its position here, and in `nodes`.
+  states: Map<State, Found>,  // A state's number is its position here, and in `nodes`.
   nodes: List<Node> = [],
   links: List<Link> = [],  // Every move out of an expanded state.
 } where nodes.size == states.size and are_linked(nodes, links)
@@ -91,7 +95,8 @@ pub fn explore<State: Key + Copy + Owned>(
 fn Neighborhood.is_occupied(self, node: Size, occupied: Set<State>) -> Bool {
   require node < @states.size
 
-  node > 0 and occupied.has(@states.key_at(node))
+  // Even an empty set would hash the state, which would slow `decide` down.
+  not occupied.is_empty() and node > 0 and occupied.has(@states.key_at(node))
 }
 
 // Drops the links into occupied states. The rest keep their order, which breaks ties.
@@ -109,7 +114,7 @@ fn Neighborhood.number(
   claim result < @nodes.size and @nodes.size >= old @nodes.size
   claim every n in 0..old @nodes.size { @nodes[n] == (old @nodes)[n] }
 
-  number = @states.position_or_insert(state, ())
+  number = @states.position_or_insert(state, Found {})
   if @states.size > @nodes.size {
     kind: Kind = if world.is_goal(state) { :goal } else { :frontier }
     @nodes.push(Node { kind, estimate: learned.estimate(world, state) })
