@@ -97,8 +97,13 @@ pub fn decide_around(
 ) -> DecisionAround<Int> {
   claim terminates
   claim never panics
-  claim if fails {
-    identical(learned, old learned) and (old learned).looks_too_far(world, here)
+  claim if fails { identical(learned, old learned) }
+  claim if fails { (old learned).looks_too_far(world, here) }
+  claim every most: Bounds {
+    if (old learned).is_within(world, most)
+        and (allowance + 1) * most.cost + most.estimate <= Int.max_value() {
+      succeeds
+    }
   }
 
   claim if succeeds { (result is :at_goal) == world.is_goal(here) }
