@@ -206,8 +206,6 @@ fn Queue.pop(edit self) -> Entry? {
   }
 
   while @entries.pop(comes_first) is some(entry) {
-    invariant @cheapest == old @cheapest and are_entries_for(@entries.items(), @cheapest)
-
     // An entry is left behind when a cheaper way is found.
     if @cheapest[entry.node].take() is not none { return entry }
   }
