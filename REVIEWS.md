@@ -46,3 +46,47 @@ walls. Each plan has one step.
 Two limits that README.md already gives plainly were seen as well. A table from before a door
 opened gives a wrong `:no_route` if it's loaded and not carried over, and an exit that costs a
 million takes a million calls with allowance 1.
+
+## 2027-01-08, at e7f6c54
+
+**No bug found.** This review tried what the one above didn't, from callers that aren't committed.
+
+- Repeated trips settled on the known answers to a hardest 8-puzzle (31 moves) and a coin-collecting
+  puzzle, with lists and tuples for states, and five mixes of allowance, `max_steps` and `revise`.
+  An unsolvable 8-puzzle got `:no_route`, with 181,440 states in the table.
+- Development, plain, JavaScript and Wasm builds gave the same sums of estimates on grids of up to
+  400 by 400. States that pack their coordinates 2^16 or 2^32 apart were no slower. `stet release`
+  passes for the package, and for a program that imports it.
+- On a maze, `decide` gives the same answers as before `revise` and `decide_around` were added, in
+  about the same time. The timings were too noisy to show a change of a few percent.
+- Tables read back the same from JSON with optional, Char, u64 and list states, and from `Bytes`
+  inside a record. Pairs with a missing, extra, fractional or oversized number were refused.
+- Crowds of up to 225 that shared a table all left a dead end, with four or eight directions and
+  plans of up to 8 steps. On open ground, everyone arrived in 600 random crowds of 40 with a goal
+  each. In both, a character left the map when it arrived.
+- README.md's tick loop got `:no_route` in a sealed 1000 by 1000 grid, after 4.4 million ticks.
+
+### For the owner to decide
+
+Each of these is what the ticket asks for, but could hurt a user. The worst is first. The first two
+use README.md's corridor as it's written, with allowance 8, and cells are given as (x, lane).
+
+1. **Two characters can step back and forth for ever, with a whole lane free.** Send Ann from (0, 0)
+   to (3, 0), and Bob from (2, 0) to (1, 0). Ann steps onto Bob's goal, so he backs onto hers, so
+   she backs off, and so on for 100,000 ticks. Neither ever gets `:wait`, so a caller that watches
+   for that sees nothing wrong. Of the 5,040 ways to pick four different cells, 44 stick. In an
+   empty 6 by 6 room with allowance 16, about 1 in 800 do. Item 1 of the last review needed them to
+   start on each other's goals and a different allowance, and this needs neither. Should a character
+   approach an occupied goal, or should README.md tell callers to break such a cycle?
+2. **With one goal, the first to arrive shuts the others out, and they walk away.** Send Ann from
+   (0, 0) and Bob from (0, 1), both to (4, 0). Once Ann is there, Bob turns round, and after 100,000
+   ticks he's pacing at x = 0. The example mentions characters with one goal, but leaves one that
+   has arrived in `occupied`. Should it say to take that one out?
+3. **Without `revise`, two characters that are sealed in together never get `:no_route`,** even in a
+   room that's far smaller than the allowance. In a sealed 3 by 3 room, put them at (0, 0) and
+   (1, 0), with one table and allowance 100. Both get `:wait` for 100,000 ticks. One alone gets
+   `:no_route` at once, and with `revise` both do within 3 ticks. README.md warns only of a sealed
+   region with more states than the allowance. Should it tell crowds to revise?
+
+A `World` that holds its own table, as in `@learned.decide(self, …)`, is copied on every call. That
+took 13 ms with a million entries, against 9 µs. `stet check` warns of it and says what to do.
