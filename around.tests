@@ -71,6 +71,23 @@ test "an occupied goal isn't entered, but a character that's on one has arrived"
   expect first_call(world, 0, occupied: [0, 1]).decision == :at_goal
 }
 
+test "a free goal that's in sight beats a nearer taken one, but one that's out of sight doesn't" {
+  world = paths([(0, 1), (1, 2), (2, 3), (3, 4)], goals: [0, 4])
+  expect first_call(world, 1, occupied: [0]).decision == go([2, 3, 4], target: 4, expanded: 3)
+  expect first_call(world, 1, [0], allowance: 1).decision == go([2], target: 0, expanded: 1)
+}
+
+test "a taken goal isn't the target if another way looks better" {
+  world = two_way([(0, 1, 5), (0, 2, 1), (2, 3, 1)], goals: [1])
+  expect first_call(world, 0, [1], allowance: 1).decision == go([2], target: 2, expanded: 1)
+}
+
+test "a character doesn't make room by staying put, or by stepping into a trap" {
+  call = first_call(one_way([(0, 0, 1), (0, 1, 1), (0, 2, 1)], goals: [1]), 0, occupied: [1])
+  expect call.decision == :wait
+  expect call.learned.raised == Map.of_pairs([(0, :about(1)), (2, :unreachable)])
+}
+
 test "a character waits, and still learns, if the only way onward is occupied" {
   call = first_call(islands(), 0, occupied: [2])
   expect call.decision == :wait and call.expanded == [0, 1]
