@@ -113,3 +113,54 @@ test "after any time in a crowd, each character arrives once it's alone" (seed: 
     }
   }
 }
+
+fn is_beside_goal(world: Listed, state: Int) -> Bool {
+  world.moves(state).any(move => world.is_goal(move.to))
+}
+
+test "a character comes up to the goals that stay taken, and keeps coming back" (seed: u32) {
+  guesses = each(Guesses.all)
+  var rng = random.new(seed)
+  for _ in 0..10 {
+    drawn = sample(edit rng, guesses, is_safe: true)
+    (world, allowance) = (drawn.world, 1 + rng.below(16))
+    var learned = Learned<Int>.new(), occupied = copy world.goals
+    var here = rng.below(drawn.truth.size)
+    if world.is_goal(here) { continue }
+
+    var visits = 0
+    for _ in 0..3000 {
+      here = take_turn(edit learned, world, here, edit occupied, allowance) else panic("it arrived")
+      if is_beside_goal(world, here) { visits += 1 }
+      if visits == 10 { break }
+    }
+
+    expect visits == 10
+  }
+}
+
+test "a character that knows the way only leaves it beside a taken goal, and by one step" (
+  seed: u32,
+) {
+  var rng = random.new(seed)
+  for _ in 0..10 {
+    drawn = sample(edit rng, :consistent, is_safe: true)
+    truth = drawn.truth.map(distance => Distance(distance else panic("the world is safe")))
+    var world = drawn.world
+    for state, distance in truth { world.guesses[state] = distance }
+
+    for here, distance in truth {
+      var learned = Learned<Int>.new()
+      match learned.decide_around(world, here, world.goals, 1 + rng.below(16), 1 + rng.below(5)) {
+        :go(plan) => {
+          left = truth[plan.steps[plan.steps.size - 1].to]
+          is_on_its_way = plan.steps.sum(step => step.cost) + left == distance
+          expect is_on_its_way or (is_beside_goal(world, here) and plan.steps.size == 1)
+        }
+        :wait => expect is_beside_goal(world, here)
+        :at_goal => expect distance == 0
+        :no_route => panic("a character gave up")
+      }
+    }
+  }
+}
