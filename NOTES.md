@@ -1,17 +1,15 @@
 # Notes
 
 ## Open questions
-- **Does `decide_around` wait or fail, if the only free ways onward are too long for an Int?** Say
-  that someone blocks the path, and the only other move is into a pit with the largest estimate.
-  Without the blocked move `decide` would fail, but rule 8 allows that only if even the best way
-  onward is too long. So here it waits. It fails just when there's a free way onward and every way,
-  free or not, is too long.
+None.
 
 ## Rules that must always hold
 1. No call expands more states than its allowance.
 2. Each step is a legal move from where the step before it ended, and none enters an occupied state.
 3. The steps lead toward the most promising frontier state, by the moves that aren't into an
-   occupied state.
+   occupied state. The exception is when that state isn't a goal, or there's none, and the best way
+   out would fit in an Int and end at an occupied goal if the goals were free. Then that goal is the
+   target, and the steps stop just short of it. If that leaves no step, the character makes room.
 4. No table's estimates ever fall. Carrying one over makes another, and leaves it as it was.
 5. A learned estimate never exceeds the true distance, if the user's estimates didn't.
 6. The agent is never told that there's no route when there is one.
@@ -47,12 +45,20 @@
 - A plan stops at the frontier, even if `max_steps` would allow more.
 - A state that's found to have no route is remembered as unreachable, and never expanded again.
 - `decide_around` expands the states, and picks the plan, that `decide` would without the moves into
-  occupied states. `here` never counts as occupied. Its work doesn't grow with the set's size.
+  occupied states, but for rule 3's exception. `here` never counts as occupied. Its work doesn't
+  grow with the set's size, and only a call that meets an occupied goal pays for the exception.
+- The way to an occupied goal goes through those same expanded states, with the usual ties.
+- To make room is to take one step: the free move to another state with the least cost plus
+  estimate, by the table after the call, and the first listed on a tie. A move to an unreachable
+  state doesn't count, nor one whose sum doesn't fit in an Int. With no such move, there's no plan.
 - It learns from all the moves of the states that it expanded, with each occupied state at the
   frontier. So a detour or a wait never gets into the table, and the plan goes by corrected
   estimates of its own, which aren't kept.
 - With no plan, it gives `:no_route` if there'd be no way onward even with the others gone, and
   otherwise `:wait`. An occupied state that's known to be unreachable isn't a way onward.
+- It fails just when there's a free way onward and every way, free or not, is too long for an Int.
+  So it waits if the only free ways are too long and a blocked one fits, unless rule 3's exception
+  gives it a step.
 - A table is saved as a list of (state, distance) pairs, with none for unreachable. One that repeats
   a state or has a negative distance is refused. Nothing checks that it was learned in this world.
 - A pass of `revise` covers the states that are raised or set aside at its first call. It expands

@@ -2,7 +2,7 @@
 import random
 import ./listed { Listed }
 import ./model { endless }
-import ./movenow { Decision, DecisionAround, Learned, Limit, Plan }
+import ./movenow { Decision, DecisionAround, Learned, Limit }
 import ./samples { Guesses, crowd, sample }
 import ./watched { Notebook, Watch, Watched, estimates }
 
@@ -69,7 +69,14 @@ test "it expands and plans as `decide` does without the moves into occupied stat
     around = call.around(call.occupied)
     alone = call.alone_in(model.without(call.world, call.occupied, call.here))
     expect around.inside == alone.inside
-    expect alone.decision == if around.decision is :wait { :no_route } else { around.decision }
+
+    if around.decision is :go(plan) and call.occupied.has(plan.target) {
+      // Only a taken goal changes the plan, and never one that leads to a free goal.
+      expect call.world.is_goal(plan.target)
+      expect not (alone.decision is :go(other) and call.world.is_goal(other.target))
+    } else {
+      expect alone.decision == if around.decision is :wait { :no_route } else { around.decision }
+    }
   }
 }
 
@@ -101,7 +108,6 @@ test "its expansions, its answer and what it learns are the model's" (seed: u32)
     before = estimates(call.learned, world, call.size)
     inside = model.expansions(open, before, here, call.allowance)
     after = model.corrected(world, before, inside)
-    around = model.corrected(open, before, inside)
 
     outcome = call.around(call.occupied)
     expect outcome.inside == inside
@@ -111,12 +117,11 @@ test "its expansions, its answer and what it learns are the model's" (seed: u32)
       expect outcome.decision == :at_goal
     } else if after[here] == endless {
       expect outcome.decision == :no_route
-    } else if around[here] == endless {
-      expect outcome.decision == :wait
     } else {
-      route = model.route(open, around, inside, here)
-      (steps, target) = (route.first_items(call.max_steps), route[route.size - 1].to)
-      expect outcome.decision == :go(Plan { steps, target, expanded: inside.size })
+      match model.plan_around(world, before, inside, here, call.occupied, call.max_steps) {
+        some(plan) => expect outcome.decision == :go(plan)
+        none => expect outcome.decision == :wait
+      }
     }
   }
 }

@@ -103,12 +103,12 @@ fn check_call_around(
     expect decision == :no_route
   } else if huge.world.is_goal(here) {
     expect decision == :at_goal
-  } else if around[here] > huge.most {
-    expect decision == :wait
   } else {
-    route = model.route(open, around, inside, here)
-    steps = route.first_items(max_steps).map(move => huge.enlarge(move))
-    expect decision == :go(Plan { steps, target: route[route.size - 1].to, expanded: inside.size })
+    match model.plan_around(huge.world, before, inside, here, occupied, max_steps, huge.most) {
+      some(plan) =>
+        expect decision == :go(Plan { ..plan, steps: plan.steps.map(move => huge.enlarge(move)) })
+      none => expect decision == :wait
+    }
   }
 }
 

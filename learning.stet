@@ -155,6 +155,22 @@ pub fn best_links(links: [Link], corrected: [Corrected], limit: Limit) -> List<L
   path
 }
 
+// The first of the links from node 0 to another with the least cost plus estimate, if that fits.
+pub fn step_aside(links: [Link], corrected: [Corrected]) -> Link? {
+  require links.all(link => link.to < corrected.size)
+
+  var best: (Link, Distance)? = none
+  for link in links {
+    if link.from != 0 or link.to == 0 { continue }
+    :about(rest) = corrected[link.to].estimate else continue
+    distance = link.cost.checked_add(rest) else continue
+    if best is some((_, least)) and least <= distance { continue }
+    best = (link, distance)
+  }
+
+  best?.0
+}
+
 // Whether every link and every choice names a node and a link that exist.
 pub fn are_in_range(links: [Link], corrected: [Corrected]) -> Bool {
   links.all(link => link.to < corrected.size) and corrected.all(node => {

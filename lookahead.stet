@@ -99,9 +99,28 @@ fn Neighborhood.is_occupied(self, node: Size, occupied: Set<State>) -> Bool {
   not occupied.is_empty() and node > 0 and occupied.has(@states.key_at(node))
 }
 
-// Drops the links into occupied states. The rest keep their order, which breaks ties.
-pub fn Neighborhood.close_off(edit self, occupied: Set<State>) {
-  @links = @links.filter(link => not @is_occupied(link.to, occupied))
+// The links that aren't into occupied states. They keep their order, which breaks ties.
+pub fn Neighborhood.free_links(self, occupied: Set<State>) -> List<Link> {
+  @links.filter(link => not @is_occupied(link.to, occupied))
+}
+
+// The same, as though the occupied goals were free.
+pub fn Neighborhood.hopeful_links(self, occupied: Set<State>) -> List<Link> {
+  @links.filter(link => @nodes[link.to].kind is :goal or not @is_occupied(link.to, occupied))
+}
+
+pub fn Neighborhood.is_taken_goal(self, node: Size, occupied: Set<State>) -> Bool {
+  require node < @nodes.size
+
+  @nodes[node].kind is :goal and @is_occupied(node, occupied)
+}
+
+pub fn Neighborhood.has_taken_goal(self, occupied: Set<State>) -> Bool {
+  for node in 0..@nodes.size {
+    if @is_taken_goal(node, occupied) { return true }
+  }
+
+  false
 }
 
 // Returns a state's number, and adds the state if it's new.

@@ -1,7 +1,7 @@
 // A slow, plain model of calls and passes, from NOTES.md. Nothing here calls the package's code.
 // States are numbered from 0, and a list of estimates has one for each state.
 import ./listed { Listed }
-import ./movenow { Move }
+import ./movenow { Move, Plan }
 
 // Stands for "unreachable". It's far beyond any distance in a sample.
 pub const endless = 1_000_000
@@ -74,6 +74,48 @@ pub fn without(world: Listed, occupied: Set<Int>, here: Int) -> Listed {
   }
 
   open
+}
+
+// The plan of a call of `decide_around` that expanded the states `inside`, or none if it waits.
+pub fn plan_around(
+  world: Listed,
+  before: [Int],
+  inside: [Int],
+  here: Int,
+  occupied: Set<Int>,
+  max_steps: Size,
+  most: Int = endless - 1,
+) -> Plan<Int>? {
+  open = without(world, occupied, here)
+  free = best_way(open, before, inside, here, most)
+  hopeful =
+    best_way(without(world, occupied.difference(world.goals), here), before, inside, here, most)
+
+  is_goal_free = free is some(way) and world.is_goal(end_of(way))
+  if not is_goal_free and hopeful is some(way) and occupied.has(end_of(way)) {
+    var steps = copy way[..way.size - 1].first_items(max_steps)
+    if steps.is_empty() {
+      steps.push(try room(open, corrected(world, before, inside), here, most))
+    }
+
+    return Plan { steps, target: end_of(way), expanded: inside.size }
+  }
+
+  way = try free
+  Plan { steps: way.first_items(max_steps), target: end_of(way), expanded: inside.size }
+}
+
+fn best_way(world: Listed, before: [Int], inside: [Int], here: Int, most: Int) -> List<Move<Int>>? {
+  after = corrected(world, before, inside)
+  if after[here] <= most { route(world, after, inside, here) } else { none }
+}
+
+fn end_of(way: [Move<Int>]) -> Int { way[way.size - 1].to }
+
+// The move that makes room beside a taken goal.
+fn room(open: Listed, after: [Int], here: Int, most: Int) -> Move<Int>? {
+  moves = open.moves(here).filter(move => move.to != here and move.cost + after[move.to] <= most)
+  moves.min_by(move => move.cost + after[move.to])
 }
 
 // The states that a pass expands, of those that it covers.

@@ -179,6 +179,9 @@ pub fn Learned.decide(
 
 // Picks the plan that `decide` would if the moves into `occupied` states weren't there. `here`
 // never counts as occupied, so all the characters can use one set.
+//
+// Unless that plan's target is a goal, a character whose best way is to an occupied goal walks up
+// to it instead. Once it's there it makes room, by one step.
 pub fn Learned.decide_around(
   edit self,
   world: any World of State,
@@ -209,7 +212,7 @@ pub fn Learned.decide_around(
     1 <= plan.steps.size <= max_steps and are_free_moves(world, here, occupied, plan.steps)
   }
 
-  claim if succeeds and result is :go(plan) {
+  claim if succeeds and result is :go(plan) and not occupied.has(plan.target) {
     seen = lookahead.explore(world, old self, here, allowance, occupied)
     (old self).takes_best_detour(world, seen.expanded_states(), here, occupied, max_steps, plan)
   }
@@ -220,32 +223,38 @@ pub fn Learned.decide_around(
   }
 
   if world.is_goal(here) { return :at_goal }
-  var area = lookahead.explore(world, self, here, allowance, occupied)
-  spec whole = area
+  area = lookahead.explore(world, self, here, allowance, occupied)
 
   // The others will move on, so the table learns from every move. Only the plan goes round them.
   corrected = learning.correct(area.nodes, area.links)
-  area.close_off(occupied)
-  around = learning.correct(area.nodes, area.links)
+  free = area.free_links(occupied)
+  around = learning.correct(area.nodes, free)
   if corrected[0].is_too_far() and around[0].is_too_far() {
-    proof every_route_looks_too_far(world, self, whole, corrected)
+    proof every_route_looks_too_far(world, self, area, corrected)
     fail Overflow {}
   }
 
   @remember(area, corrected)
-  proof learning_corrects(world, old self, self, whole, corrected)
+  proof learning_corrects(world, old self, self, area, corrected)
   proof visits_stay_true(world, old self, self)
   if corrected[0].estimate is :unreachable { return :no_route }
 
-  spec inside = whole.expanded_states()
-  proof no_detour_looks_better(world, old self, area, around, inside, occupied)
+  spec inside = area.expanded_states()
+  spec open = Neighborhood { ..area, links: free }
+  proof no_detour_looks_better(world, old self, open, around, inside, occupied)
+
+  sees_free_goal = around[0].best is some(best) and area.nodes[best.target].kind is :goal
+  if not sees_free_goal and approach(area, corrected, occupied, max_steps) is some(decision) {
+    return decision
+  }
+
   first = around[0].best else return :wait
-  path = learning.best_links(area.links, around, max_steps)
+  path = learning.best_links(free, around, max_steps)
   plan = plan_along(area, path, first.target)
   proof plan_takes_best_detour(
     world,
     old self,
-    area,
+    open,
     around,
     inside,
     occupied,
@@ -254,6 +263,35 @@ pub fn Learned.decide_around(
     plan,
   )
   :go(plan)
+}
+
+// The answer for a character whose best way would end at an occupied goal, if the goals were free.
+fn approach<State: Key + Copy + Owned>(
+  area: Neighborhood<State>,
+  corrected: [Corrected],
+  occupied: Set<State>,
+  max_steps: Limit,
+) -> DecisionAround<State>? {
+  require corrected.size == area.nodes.size
+
+  // Most calls meet no such goal, and needn't pay for a third correction.
+  if not area.has_taken_goal(occupied) { return none }
+
+  links = area.hopeful_links(occupied)
+  hopeful = learning.correct(area.nodes, links)
+  first = try hopeful[0].best
+  if not area.is_taken_goal(first.target, occupied) { return none }
+
+  var path = learning.best_links(links, hopeful, max_steps)
+  if path[path.size - 1].to == first.target { _ = path.pop() }
+
+  // Whoever is on the goal may need this state to get off it.
+  if path.is_empty() {
+    aside = learning.step_aside(area.free_links(occupied), corrected) else return :wait
+    path.push(aside)
+  }
+
+  :go(plan_along(area, path, first.target))
 }
 
 // This is inline so that its indexes are proved from what its callers know.

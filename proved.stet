@@ -111,8 +111,8 @@ pub fn decide_around(
     1 <= plan.steps.size <= max_steps and are_free_moves(world, here, occupied, plan.steps)
   }
 
-  // The target is the most promising that it can get to without meeting anyone.
-  claim if succeeds and result is :go(plan) {
+  // A free target is the most promising that it can get to without meeting anyone.
+  claim if succeeds and result is :go(plan) and not occupied.has(plan.target) {
     inside = explore(world, old learned, here, allowance, occupied).expanded_states()
     (old learned).takes_best_detour(world, inside, here, occupied, max_steps, plan)
   }

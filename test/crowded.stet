@@ -1,5 +1,5 @@
 // Goes round sets of up to a million occupied cells, and prints how long the calls take.
-import movenow { Learned }
+import movenow { DecisionAround, Learned }
 import ../demo/maze { Cell, Maze }
 
 const side = 1000
@@ -25,6 +25,14 @@ fn cross(maze: Maze, occupied: Set<Cell>) -> Int {
   panic("the character didn't arrive")
 }
 
+fn look_everywhere(maze: Maze, occupied: Set<Cell>) -> DecisionAround<Cell> {
+  var learned = Learned<Cell>.new()
+  began = Clock.monotonic()
+  decision = learned.decide_around(maze, start, occupied, side * side, max_steps: side * side)
+  Console.print("one call looked at every cell in {Clock.monotonic() - began}")
+  decision
+}
+
 fn main() {
   maze = Maze { rows: List.filled(side, " ".repeat(side)), goal: Cell { x: side - 1, y: 0 } }
   var occupied = Set<Cell>()
@@ -37,9 +45,12 @@ fn main() {
 
   // With the goal occupied, a single call has to expand every free cell.
   occupied.add(maze.goal)
-  var learned = Learned<Cell>.new()
-  began = Clock.monotonic()
-  decision = learned.decide_around(maze, start, occupied, side * side)
-  if decision is not :wait { panic("the character should wait") }
-  Console.print("one call looked at every cell in {Clock.monotonic() - began}")
+  :go(plan) = look_everywhere(maze, occupied) else panic("the character should walk up to its goal")
+  beside = [Cell { x: side - 2, y: 0 }, Cell { x: side - 1, y: 1 }]
+  if plan.target != maze.goal or not beside.has(plan.steps[plan.steps.size - 1].to) {
+    panic("the plan should end beside the goal")
+  }
+
+  occupied.extend(beside)
+  if look_everywhere(maze, occupied) is not :wait { panic("the character should wait") }
 }
