@@ -158,9 +158,13 @@ pub fn best_links(links: [Link], corrected: [Corrected], limit: Limit) -> List<L
 // The first of the links from node 0 to another with the least cost plus estimate, if that fits.
 pub fn step_aside(links: [Link], corrected: [Corrected]) -> Link? {
   require links.all(link => link.to < corrected.size)
+  claim is_best_aside(links, corrected, result)
 
   var best: (Link, Distance)? = none
-  for link in links {
+  for done, link in links {
+    invariant is_best_aside(links[..done], corrected, best?.0)
+    invariant if best is some((aside, least)) { distance_aside(corrected, aside) == least }
+
     if link.from != 0 or link.to == 0 { continue }
     :about(rest) = corrected[link.to].estimate else continue
     distance = link.cost.checked_add(rest) else continue

@@ -101,11 +101,16 @@ fn Neighborhood.is_occupied(self, node: Size, occupied: Set<State>) -> Bool {
 
 // The links that aren't into occupied states. They keep their order, which breaks ties.
 pub fn Neighborhood.free_links(self, occupied: Set<State>) -> List<Link> {
+  claim are_linked(@nodes, result)
+  claim if occupied.is_empty() { result == @links }
+
   @links.filter(link => not @is_occupied(link.to, occupied))
 }
 
 // The same, as though the occupied goals were free.
 pub fn Neighborhood.hopeful_links(self, occupied: Set<State>) -> List<Link> {
+  claim are_linked(@nodes, result)
+
   @links.filter(link => @nodes[link.to].kind is :goal or not @is_occupied(link.to, occupied))
 }
 

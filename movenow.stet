@@ -7,7 +7,7 @@ pub module
 must not panic
 must terminate
 
-part proofs/table, proofs/target, proofs/detour, proofs/overflow, proofs/revision
+part proofs/table, proofs/target, proofs/detour, proofs/approach, proofs/overflow, proofs/revision
 
 import ./learning { Corrected }
 import ./lookahead { Link, Neighborhood }
@@ -222,6 +222,11 @@ pub fn Learned.decide_around(
     (old self).no_detour_beats(world, seen.expanded_states(), here, occupied, Int.max_value() + 1)
   }
 
+  claim if succeeds {
+    seen = lookahead.explore(world, old self, here, allowance, occupied)
+    @heeds_taken_goals(old self, world, seen.expanded_states(), here, occupied, max_steps, result)
+  }
+
   if world.is_goal(here) { return :at_goal }
   area = lookahead.explore(world, self, here, allowance, occupied)
 
@@ -241,7 +246,19 @@ pub fn Learned.decide_around(
 
   spec inside = area.expanded_states()
   spec open = Neighborhood { ..area, links: free }
-  proof no_detour_looks_better(world, old self, open, around, inside, occupied)
+  proof filtering_mirrors(world, old self, area, free, occupied, onto_goals: false)
+  proof no_detour_looks_better(world, old self, open, around, inside, occupied, onto_goals: false)
+  proof approach_is_right(
+    world,
+    old self,
+    self,
+    area,
+    corrected,
+    around,
+    inside,
+    occupied,
+    max_steps,
+  )
 
   sees_free_goal = around[0].best is some(best) and area.nodes[best.target].kind is :goal
   if not sees_free_goal and approach(area, corrected, occupied, max_steps) is some(decision) {
@@ -273,6 +290,7 @@ fn approach<State: Key + Copy + Owned>(
   max_steps: Limit,
 ) -> DecisionAround<State>? {
   require corrected.size == area.nodes.size
+  claim if occupied.is_empty() { result is none }
 
   // Most calls meet no such goal, and needn't pay for a third correction.
   if not area.has_taken_goal(occupied) { return none }
@@ -503,6 +521,141 @@ pub spec fn are_free_moves<State: Key + Copy + Owned>(
     world.moves(if n == 0 { start } else { steps[n - 1].to }).has(step)
       and not occupied.has(step.to)
   }
+}
+
+// A character heads for a taken goal if that's its best way, unless it has a plan for a free one.
+// It only waits short of one if it's beside it, with no room to make.
+pub spec fn Learned.heeds_taken_goals(
+  self,
+  earlier: Learned<State>,
+  world: any World of State,
+  inside: [State],
+  here: State,
+  occupied: Set<State>,
+  max_steps: Int,
+  decision: DecisionAround<State>,
+) -> Bool {
+  match decision {
+    :go(plan) => if occupied.has(plan.target) {
+      @walks_up_to_goal(earlier, world, inside, here, occupied, max_steps, plan)
+    } else {
+      world.is_goal(plan.target)
+        or earlier.beats_taken_goals(world, inside, here, occupied, plan.target)
+    }
+    :wait => earlier.no_hopeful_way_beats(world, inside, here, occupied, Int.max_value() + 1)
+      or @is_boxed_in(world, here, occupied)
+    :at_goal | :no_route => true
+  }
+}
+
+// The target is a goal, at the end of the best way out if nobody were on the goals. The steps stop
+// just short of it or at `max_steps`, or make room if it's only one move away.
+pub spec fn Learned.walks_up_to_goal(
+  self,
+  earlier: Learned<State>,
+  world: any World of State,
+  inside: [State],
+  here: State,
+  occupied: Set<State>,
+  max_steps: Int,
+  plan: Plan<State>,
+) -> Bool {
+  world.is_goal(plan.target) and any way: Way<State> {
+    is_way_out(world, inside, here, way.moves)
+      and is_hopeful(world, here, occupied, way.moves)
+      and end_of(here, way.moves) == plan.target
+      and earlier.outlook(world, here, way.moves) is some(best)
+      and best <= Int.max_value()
+      and earlier.no_hopeful_way_beats(world, inside, here, occupied, best)
+      and if way.moves.size > 1 {
+        plan.steps.size == min(way.moves.size - 1, max_steps) and plan.steps.is_prefix_of(way.moves)
+      } else {
+        plan.steps.size == 1 and @makes_room(world, here, occupied, plan.steps[0])
+      }
+  }
+}
+
+// A free way out ends at the target, and no way to a taken goal looks shorter.
+pub spec fn Learned.beats_taken_goals(
+  self,
+  world: any World of State,
+  inside: [State],
+  here: State,
+  occupied: Set<State>,
+  target: State,
+) -> Bool {
+  any way: Way<State> {
+    is_way_out(world, inside, here, way.moves)
+      and are_free_moves(world, here, occupied, way.moves)
+      and end_of(here, way.moves) == target
+      and @outlook(world, here, way.moves) is some(best)
+      and @no_hopeful_way_beats(world, inside, here, occupied, best)
+  }
+}
+
+pub spec fn Learned.no_hopeful_way_beats(
+  self,
+  world: any World of State,
+  inside: [State],
+  here: State,
+  occupied: Set<State>,
+  best: Int,
+) -> Bool {
+  every other: Way<State> {
+    if is_way_out(world, inside, here, other.moves)
+        and is_hopeful(world, here, occupied, other.moves)
+        and @outlook(world, here, other.moves) is some(outlook) {
+      best <= outlook
+    }
+  }
+}
+
+// The moves meet nobody, except on a goal.
+pub spec fn is_hopeful<State: Key + Copy + Owned>(
+  world: any World of State,
+  here: State,
+  occupied: Set<State>,
+  moves: [Move<State>],
+) -> Bool {
+  every move in moves {
+    move.to == here or not occupied.has(move.to) or world.is_goal(move.to)
+  }
+}
+
+pub spec fn Learned.makes_room(
+  self,
+  world: any World of State,
+  here: State,
+  occupied: Set<State>,
+  step: Move<State>,
+) -> Bool {
+  @distance_aside(world, here, occupied, step) is some(least) and every move in world.moves(here) {
+    if @distance_aside(world, here, occupied, move) is some(distance) { least <= distance }
+  }
+}
+
+// A taken goal is one move away, and no move would make room.
+pub spec fn Learned.is_boxed_in(
+  self,
+  world: any World of State,
+  here: State,
+  occupied: Set<State>,
+) -> Bool {
+  (any move in world.moves(here) { world.is_goal(move.to) and occupied.has(move.to) })
+    and every move in world.moves(here) { @distance_aside(world, here, occupied, move) is none }
+}
+
+// A move's cost plus the estimate at its end, if it's to another state that's free, and that fits.
+pub spec fn Learned.distance_aside(
+  self,
+  world: any World of State,
+  here: State,
+  occupied: Set<State>,
+  move: Move<State>,
+) -> Int? {
+  if move.to == here or occupied.has(move.to) { return none }
+  :about(rest) = @estimate(world, move.to) else return none
+  if move.cost + rest <= Int.max_value() { move.cost + rest } else { none }
 }
 
 // A list of moves, of any length.

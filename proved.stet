@@ -123,6 +123,12 @@ pub fn decide_around(
     (old learned).no_detour_beats(world, inside, here, occupied, Int.max_value() + 1)
   }
 
+  // It doesn't give up on a goal because someone's standing on it.
+  claim if succeeds {
+    inside = explore(world, old learned, here, allowance, occupied).expanded_states()
+    learned.heeds_taken_goals(old learned, world, inside, here, occupied, max_steps, result)
+  }
+
   claim learned.is_no_lower_than(old learned, world)
   claim if is_admissible(old learned, world) { is_admissible(learned, world) }
   claim every excess: Distance {

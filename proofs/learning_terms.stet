@@ -48,6 +48,20 @@ pub spec fn is_chosen(links: [Link], corrected: [Corrected], node: Int, link: Li
   corrected.get(node)?.best is some(best) and links.get(best.link) == link
 }
 
+// A link's cost plus the estimate at its end, if it's one that can make room at node 0.
+pub spec fn distance_aside(corrected: [Corrected], link: Link) -> Int? {
+  if link.from != 0 or link.to == 0 { return none }
+  some(:about(rest)) = corrected.get(link.to)?.estimate else return none
+  if link.cost + rest <= largest_estimate { link.cost + rest } else { none }
+}
+
+pub spec fn is_best_aside(links: [Link], corrected: [Corrected], found: Link?) -> Bool {
+  aside = found else return every link in links { distance_aside(corrected, link) is none }
+  links.has(aside) and distance_aside(corrected, aside) is some(least) and every link in links {
+    if distance_aside(corrected, link) is some(distance) { least <= distance }
+  }
+}
+
 spec fn is_current(entry: Entry, corrected: [Corrected], node: Int) -> Bool {
   entry.node == node and corrected[node].estimate == :about(entry.distance)
 }

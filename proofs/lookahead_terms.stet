@@ -22,17 +22,32 @@ pub spec fn Neighborhood.mirrors(self, world: any World of State, learned: Learn
   @has_true_nodes(world, learned) and @has_only_moves(world) and @has_all_moves(world)
 }
 
-// The same, but without the moves into occupied states.
+// With `onto_goals`, an occupied goal counts as free.
+pub spec fn is_free<State: Key + Copy + Owned>(
+  world: any World of State,
+  occupied: Set<State>,
+  state: State,
+  onto_goals: Bool,
+) -> Bool {
+  not occupied.has(state) or (onto_goals and world.is_goal(state))
+}
+
+// Like `mirrors`, but with only the moves into free states.
 pub spec fn Neighborhood.mirrors_around(
   self,
   world: any World of State,
   learned: Learned<State>,
   occupied: Set<State>,
+  onto_goals: Bool,
 ) -> Bool {
   @has_true_nodes(world, learned)
     and @has_only_moves(world)
-    and (every link in @links { not @is_occupied(link.to, occupied) })
-    and @has_all_free_moves(world, occupied)
+    and (every link in @links {
+      link.to == 0 or is_free(world, occupied, @states.key_at(link.to), onto_goals)
+    })
+    and every n, node in @nodes {
+      if node.kind is :expanded { @has_free_moves_of(world, occupied, onto_goals, n) }
+    }
 }
 
 // It has the earlier neighborhood's nodes, with just `from` newly expanded.
@@ -75,23 +90,21 @@ spec fn Neighborhood.has_all_moves(self, world: any World of State) -> Bool {
   }
 }
 
-spec fn Neighborhood.has_all_free_moves(
+pub spec fn Neighborhood.has_free_moves_of(
   self,
   world: any World of State,
   occupied: Set<State>,
+  onto_goals: Bool,
+  node: Int,
 ) -> Bool {
-  every n, node in @nodes {
-    if node.kind is :expanded {
-      every move in world.moves(@states.key_at(n)) {
-        if move.to == @states.key_at(0) or not occupied.has(move.to) {
-          any link in @links { @is_link_for(link, n, move) }
-        }
-      }
+  every move in world.moves(@states.key_at(node)) {
+    if move.to == @states.key_at(0) or is_free(world, occupied, move.to, onto_goals) {
+      any link in @links { @is_link_for(link, node, move) }
     }
   }
 }
 
-spec fn Neighborhood.is_link_for(self, link: Link, from: Int, move: Move<State>) -> Bool {
+pub spec fn Neighborhood.is_link_for(self, link: Link, from: Int, move: Move<State>) -> Bool {
   link.from == from
     and link.cost == move.cost
     and link.to < @states.size

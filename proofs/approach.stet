@@ -1,0 +1,141 @@
+// Shows that `approach` walks up to a taken goal when that's the best way, and otherwise misses
+// none.
+part of movenow
+
+proof fn approach_is_right<State: Key + Copy + Owned>(
+  world: any World of State,
+  before: Learned<State>,
+  after: Learned<State>,
+  area: Neighborhood<State>,
+  corrected: [Corrected],
+  around: [Corrected],
+  inside: [State],
+  occupied: Set<State>,
+  max_steps: Limit,
+) {
+  spec open = Neighborhood { ..area, links: area.free_links(occupied) }
+
+  require has_learned(world, before, after, area, corrected, inside)
+  require has_planned(world, before, open, around, inside, occupied, onto_goals: false)
+  require area.nodes.size > 0, area.nodes[0].kind is :expanded
+
+  spec here = area.states.key_at(0)
+  spec best = if around[0].best is none { Int.max_value() + 1 } else { distance_at(around, 0) }
+
+  require before.no_detour_beats(world, inside, here, occupied, best)
+
+  claim if approach(area, corrected, occupied, max_steps) returns answer {
+    match answer {
+      none => before.no_hopeful_way_beats(world, inside, here, occupied, best)
+      some(:go(plan)) => occupied.has(plan.target)
+        and 1 <= plan.steps.size <= max_steps
+        and are_free_moves(world, here, occupied, plan.steps)
+        and after.walks_up_to_goal(before, world, inside, here, occupied, max_steps, plan)
+      some(:wait) => around[0].best is none and after.is_boxed_in(world, here, occupied)
+      else => false
+    }
+  }
+
+  if not area.has_taken_goal(occupied) {
+    no_detour_looks_better(world, before, open, around, inside, occupied, onto_goals: true)
+    return
+  }
+
+  links = area.hopeful_links(occupied)
+  near = Neighborhood { ..area, links }
+  filtering_mirrors(world, before, area, links, occupied, onto_goals: true)
+  if not (learning.correct(area.nodes, links) returns _) { return }
+  hopeful = learning.correct(area.nodes, links)
+  no_detour_looks_better(world, before, near, hopeful, inside, occupied, onto_goals: true)
+  first = hopeful[0].best else return
+  chosen_way_is_free(world, before, near, hopeful, inside, occupied, onto_goals: true, 0)
+  way = chosen_way(near, hopeful, 0)
+  only_the_end_is_taken(world, inside, here, way)
+  if not area.is_taken_goal(first.target, occupied) {
+    detour_is_found(world, before, open, around, inside, occupied, onto_goals: false, 0, way)
+    return
+  }
+
+  path = learning.best_links(links, hopeful, max_steps)
+  steps = moves_along(area, path)
+  path_begins_chosen_way(near, hopeful, path, steps, path.size)
+  rest = chosen_way(near, hopeful, path[path.size - 1].to)
+  prove way == steps + rest
+  prove rest.is_empty() == (hopeful[path[path.size - 1].to].best is none)
+  is_whole = path[path.size - 1].to == first.target
+  prove is_whole == (way.size == path.size)
+  prove steps.is_prefix_of(way)
+  prove is_hopeful(world, here, occupied, way)
+  prove are_free_moves(world, here, occupied, way[..way.size - 1])
+  if way.size > 1 {
+    prove if approach(area, corrected, occupied, max_steps) returns answer {
+      answer is some(:go(plan)) and plan.steps == way[..min(way.size - 1, max_steps)]
+    }
+
+    return
+  }
+
+  aside = learning.step_aside(open.links, corrected)
+  aside_makes_room(world, before, after, open, corrected, occupied, aside)
+  if around[0].best is some(free) {
+    next = open.links[free.link].to
+    chosen_way_is_free(world, before, open, around, inside, occupied, onto_goals: false, next)
+    onward = chosen_way(open, around, next)
+    no_way_looks_better(world, before, after, area, corrected, inside, next, onward)
+    prove aside is not none
+  }
+}
+
+spec fn moves_along<State: Key + Copy + Owned>(
+  area: Neighborhood<State>,
+  path: [Link],
+) -> [Move<State>] {
+  require every link in path { link.to < area.states.size }
+  claim result.size == path.size
+  claim every n, link in path {
+    result[n].to == area.states.key_at(link.to) and result[n].cost == link.cost
+  }
+
+  last = path.last() else return []
+  moves_along(area, path[..path.size - 1])
+    + [Move<State> { to: area.states.key_at(last.to), cost: last.cost }]
+}
+
+proof fn aside_makes_room<State: Key + Copy + Owned>(
+  world: any World of State,
+  before: Learned<State>,
+  after: Learned<State>,
+  open: Neighborhood<State>,
+  corrected: [Corrected],
+  occupied: Set<State>,
+  aside: Link?,
+) {
+  require open.mirrors_around(world, before, occupied, onto_goals: false)
+  require corrected.size == open.nodes.size, after.agrees_with(world, open, corrected)
+  require open.nodes.size > 0, open.nodes[0].kind is :expanded
+  require learning.is_best_aside(open.links, corrected, aside)
+
+  spec here = open.states.key_at(0)
+
+  claim if aside is some(link) {
+    step = Move<State> { to: open.states.key_at(link.to), cost: link.cost }
+    world.moves(here).has(step) and after.makes_room(world, here, occupied, step)
+  } else {
+    every move in world.moves(here) { after.distance_aside(world, here, occupied, move) is none }
+  }
+}
+
+// A goal is never expanded, so a way out can only meet one at its end.
+proof fn only_the_end_is_taken<State: Key + Copy + Owned>(
+  world: any World of State,
+  inside: [State],
+  start: State,
+  moves: [Move<State>],
+) {
+  require is_way_out(world, inside, start, moves)
+  require every state in inside { not world.is_goal(state) }
+  claim every n in 0..moves.size - 1 { not world.is_goal(moves[n].to) }
+
+  first = moves.first() else return
+  only_the_end_is_taken(world, inside, first.to, moves[1..])
+}
