@@ -289,7 +289,7 @@ fn approach<State: Key + Copy + Owned>(
   occupied: Set<State>,
   max_steps: Limit,
 ) -> DecisionAround<State>? {
-  require corrected.size == area.nodes.size
+  require area.nodes.size > 0, corrected.size == area.nodes.size
   claim if occupied.is_empty() { result is none }
 
   // Most calls meet no such goal, and needn't pay for a third correction.
