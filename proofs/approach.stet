@@ -51,22 +51,17 @@ proof fn approach_is_right<State: Key + Copy + Owned>(
   chosen_way_is_free(world, before, near, hopeful, inside, occupied, onto_goals: true, 0)
   way = chosen_way(near, hopeful, 0)
   only_the_end_is_taken(world, inside, here, way)
+
+  // A best way that doesn't end at a taken goal is free, so the plan is already as good.
   if not area.is_taken_goal(first.target, occupied) {
     detour_is_found(world, before, open, around, inside, occupied, onto_goals: false, 0, way)
     return
   }
 
+  // The path is all of the way just when it enters the goal.
   path = learning.best_links(links, hopeful, max_steps)
-  steps = moves_along(area, path)
-  path_begins_chosen_way(near, hopeful, path, steps, path.size)
-  rest = chosen_way(near, hopeful, path[path.size - 1].to)
-  prove way == steps + rest
-  prove rest.is_empty() == (hopeful[path[path.size - 1].to].best is none)
-  is_whole = path[path.size - 1].to == first.target
-  prove is_whole == (way.size == path.size)
-  prove steps.is_prefix_of(way)
-  prove is_hopeful(world, here, occupied, way)
-  prove are_free_moves(world, here, occupied, way[..way.size - 1])
+  path_begins_chosen_way(near, hopeful, path, moves_along(area, path), path.size)
+  prove (path[path.size - 1].to == first.target) == (way.size == path.size)
   if way.size > 1 {
     prove if approach(area, corrected, occupied, max_steps) returns answer {
       answer is some(:go(plan)) and plan.steps == way[..min(way.size - 1, max_steps)]
@@ -75,6 +70,8 @@ proof fn approach_is_right<State: Key + Copy + Owned>(
     return
   }
 
+  // The first move of any free way out would make room, so the character doesn't wait if it has
+  // one.
   aside = learning.step_aside(open.links, corrected)
   aside_makes_room(world, before, after, open, corrected, occupied, aside)
   if around[0].best is some(free) {
@@ -82,7 +79,6 @@ proof fn approach_is_right<State: Key + Copy + Owned>(
     chosen_way_is_free(world, before, open, around, inside, occupied, onto_goals: false, next)
     onward = chosen_way(open, around, next)
     no_way_looks_better(world, before, after, area, corrected, inside, next, onward)
-    prove aside is not none
   }
 }
 
@@ -101,6 +97,7 @@ spec fn moves_along<State: Key + Copy + Owned>(
     + [Move<State> { to: area.states.key_at(last.to), cost: last.cost }]
 }
 
+// Carries what `step_aside` claims of links over to the world's moves and the new table.
 proof fn aside_makes_room<State: Key + Copy + Owned>(
   world: any World of State,
   before: Learned<State>,
