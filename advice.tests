@@ -1,0 +1,42 @@
+// Follows README.md's advice, each time on a grid where it goes badly without.
+import ./movenow { Distance, Learned, Move, World }
+
+type Cell = (Int, Int)
+type Floor { width: Int, height: Int, walls: Set<Cell>, goal: Cell }
+
+fn Floor.is_open(self, cell: Cell) -> Bool {
+  0 <= cell.0 < @width and 0 <= cell.1 < @height and not @walls.has(cell)
+}
+
+Floor is World {
+  State = Cell
+
+  fn moves(self, cell: Cell) -> List<Move<Cell>> {
+    (x, y) = cell
+    ends = [(x - 1, y), (x + 1, y), (x, y + 1), (x, y - 1)].filter(to => @is_open(to))
+    ends.map(to => Move<Cell> { to, cost: 1 })
+  }
+
+  fn is_goal(self, cell: Cell) -> Bool { cell == @goal }
+  fn estimate(self, cell: Cell) -> Distance { (cell.0 - @goal.0).abs() + (cell.1 - @goal.1).abs() }
+}
+
+test "an agent that has time to use each pass gets round a dead end, though its goal shifts" {
+  var floor = Floor { width: 32, height: 32, walls: Set(), goal: (30, 16) }
+  for along in 8..=24 { floor.walls.extend([(24, along), (along, 8), (along, 24)]) }
+
+  var learned = Learned<Cell>.new(), here: Cell = (0, 16)
+  for tick in 1..=1000 {
+    _ = learned.revise(floor, 32)
+    :go(plan) = learned.decide(floor, here, 8) else break
+    here = plan.steps[0].to
+    if here == floor.goal { break }
+
+    if tick % 80 == 0 {
+      floor.goal = (30, 16 + tick / 80 % 2)
+      learned = learned.carry_over()
+    }
+  }
+
+  expect here == floor.goal
+}
