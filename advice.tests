@@ -1,5 +1,5 @@
 // Follows README.md's advice, each time on a grid where it goes badly without.
-import ./movenow { Distance, Learned, Move, World }
+import ./movenow { DecisionAround, Distance, Learned, Limit, Move, World }
 
 type Cell = (Int, Int)
 type Floor { width: Int, height: Int, walls: Set<Cell>, goal: Cell }
@@ -39,4 +39,37 @@ test "an agent that has time to use each pass gets round a dead end, though its 
   }
 
   expect here == floor.goal
+}
+
+// Two characters take turns with one table, and leave the map when they arrive or are cut off.
+// Returns those last answers.
+fn play(floor: Floor, starts: [Cell], allowance: Limit, ticks: Size) -> List<DecisionAround<Cell>> {
+  var learned = Learned<Cell>.new()
+  var occupied = Set.of(starts)
+  var endings = List<DecisionAround<Cell>>()
+  var places = starts.map(start => some(start))
+  for _ in 0..ticks {
+    for edit place in places {
+      here = place else continue
+      decision = learned.decide_around(floor, here, occupied, allowance)
+      if decision is :wait { continue }
+
+      _ = occupied.swap_remove(here)
+      if decision is :go(plan) {
+        place = plan.steps[0].to
+        occupied.add(plan.steps[0].to)
+      } else {
+        place = none
+        endings.push(decision)
+      }
+    }
+  }
+
+  endings
+}
+
+test "two characters that share a table get out of a dead end" {
+  walls = Set<Cell>.of([(1, 1), (2, 2), (1, 3), (3, 3)])
+  floor = Floor { width: 5, height: 4, walls, goal: (4, 3) }
+  expect play(floor, [(0, 2), (1, 2)], allowance: 1, ticks: 30) == [:at_goal, :at_goal]
 }
