@@ -43,7 +43,13 @@ test "an agent that has time to use each pass gets round a dead end, though its 
 
 // Two characters take turns with one table, and leave the map when they arrive or are cut off.
 // Returns those last answers.
-fn play(floor: Floor, starts: [Cell], allowance: Limit, ticks: Size) -> List<DecisionAround<Cell>> {
+fn play(
+  floor: Floor,
+  starts: [Cell],
+  allowance: Limit,
+  ticks: Size,
+  revising: Limit? = none,
+) -> List<DecisionAround<Cell>> {
   var learned = Learned<Cell>.new()
   var occupied = Set.of(starts)
   var endings = List<DecisionAround<Cell>>()
@@ -51,6 +57,7 @@ fn play(floor: Floor, starts: [Cell], allowance: Limit, ticks: Size) -> List<Dec
   for _ in 0..ticks {
     for edit place in places {
       here = place else continue
+      if revising is some(slice) { _ = learned.revise(floor, slice) }
       decision = learned.decide_around(floor, here, occupied, allowance)
       if decision is :wait { continue }
 
@@ -72,4 +79,10 @@ test "two characters that share a table get out of a dead end" {
   walls = Set<Cell>.of([(1, 1), (2, 2), (1, 3), (3, 3)])
   floor = Floor { width: 5, height: 4, walls, goal: (4, 3) }
   expect play(floor, [(0, 2), (1, 2)], allowance: 1, ticks: 30) == [:at_goal, :at_goal]
+}
+
+test "two characters that share a table and revise it find that they're sealed in" {
+  floor = Floor { width: 5, height: 3, walls: Set.of([(3, 0), (3, 1), (3, 2)]), goal: (4, 0) }
+  expect play(floor, [(0, 0), (1, 0)], allowance: 100, ticks: 10, revising: 32)
+    == [:no_route, :no_route]
 }
