@@ -22,7 +22,7 @@ type Call { decision: DecisionAround<Int>, expanded: List<Int>, learned: Learned
 fn first_call(world: Listed, here: Int, occupied: [Int], allowance: Limit = 8) -> Call {
   var learned = Learned<Int>.new(), notebook = Notebook {}
   decision = with Watch = edit notebook {
-    learned.decide_around(Watched { world }, here, Set.of(occupied), allowance, max_steps: 4)
+    learned.decide_around(Watched { world }, here, Set.of(occupied), allowance, max_steps: 8)
   }
 
   Call { decision, expanded: notebook.states, learned }
@@ -135,4 +135,33 @@ test "if every way is too long, a call fails and teaches nothing, unless they're
   expect learned.decide_around(world, 0, Set.of([2]), 8) fails Overflow {}
   expect learned.raised.is_empty()
   expect learned.decide_around(world, 0, Set.of([2, 3]), 8) == :wait
+}
+
+test "a tie in making room goes to the first move listed, and not to the lower estimate" {
+  onward: List<(Int, Int, Cost)> = [(0, 3, 1), (0, 2, 2)]
+  guesses: List<Distance> = [0, 0, 1, 2]
+  world = one_way(onward + [(0, 1, 1)], goals: [1], guesses)
+  expect first_call(world, 0, [1], allowance: 1).decision == go([3], target: 1, expanded: 1)
+
+  var learned = Learned<Int>.new()
+  expect learned.decide(one_way(onward, goals: [1], guesses), 0, 1, 8) is :go(plan)
+    and plan.steps == [Move { to: 2, cost: 2 }]
+}
+
+test "of two taken goals, a character walks up to the first that it has a free way to" {
+  world = paths([(0, 1), (1, 2), (2, 3), (3, 4)], goals: [0, 4])
+  expect first_call(world, 2, occupied: [0, 4]).decision == go([1], target: 0, expanded: 3)
+  expect first_call(world, 2, occupied: [0, 1, 4]).decision == go([3], target: 4, expanded: 2)
+}
+
+test "with a pit as its only free way, a character walks up to a taken goal, or else waits" {
+  world =
+    one_way([(0, 1, 1), (1, 2, 1), (0, 3, 1)], goals: [2], guesses: [0, 0, 0, Int.max_value()])
+  taken = first_call(world, 0, occupied: [2])
+  expect taken.decision == go([1], target: 2, expanded: 2)
+  expect taken.learned.raised == Map.of_pairs([(0, :about(2)), (1, :about(1))])
+
+  blocked = first_call(world, 0, occupied: [1])
+  expect blocked.decision == :wait
+  expect blocked.learned.raised == Map.of_pairs([(0, :about(1))])
 }

@@ -175,3 +175,31 @@ test "a table doesn't notice a road that opens, so that needs a new one" {
   expect learned.decide(opened, 0, 9) == :no_route
   expect stops(fresh.decide(opened, 0, 9)) == [1]
 }
+
+type House {}
+
+House is World {
+  State = Text
+
+  fn moves(self, room: Text) -> List<Move<Text>> {
+    if room == "hall" {
+      [Move { to: "cellar", cost: 1 }, Move { to: "door", cost: 2 }]
+    } else {
+      []
+    }
+  }
+
+  fn is_goal(self, room: Text) -> Bool { room == "door" }
+  fn estimate(self, _room: Text) -> Distance { 0 }
+}
+
+test "a table of texts is saved with its states' names, and gives their distances" {
+  var learned = Learned<Text>.new()
+  _ = learned.decide(House {}, "hall", 8, 8)
+  expect json.encode(learned) == `[["hall",2],["cellar",null]]`
+  expect json.decode<Learned<Text>>(json.encode(learned)) == learned
+
+  expect learned.estimate(House {}, "hall").distance() == 2
+  expect learned.estimate(House {}, "cellar").distance() is none
+  expect learned.estimate(House {}, "door").distance() == 0
+}

@@ -1,7 +1,7 @@
 // Examples of passes, in small worlds. A table is written as it's saved.
 import json
 import ./listed { Listed }
-import ./movenow { Cost, Distance, Learned, Limit, Revision }
+import ./movenow { Cost, Distance, Learned, Limit, Overflow, Revision }
 import ./watched { Notebook, Watch, Watched }
 import ./worlds { corridor, one_way, two_way }
 
@@ -14,6 +14,14 @@ fn finish_pass(edit learned: Learned<Int>, world: Listed, allowance: Limit) -> L
     while not learned.revise(Watched { world }, allowance).has_ended {}
   }
 
+  notebook.states.sorted()
+}
+
+// The same, for a pass that one call with an allowance of 100 should end.
+fn pass_in_one_call(edit learned: Learned<Int>, world: Listed) -> List<Int> {
+  var notebook = Notebook {}
+  revision = with Watch = edit notebook { learned.revise(Watched { world }, 100) }
+  expect revision == Revision { expanded: notebook.states.size, has_ended: true }
   notebook.states.sorted()
 }
 
@@ -151,4 +159,33 @@ test "a table that has just been carried over equals a new one, and is saved as 
 
   var loaded = load(json.encode(learned))
   expect loaded.revise(corridor(4), 1) == Revision { expanded: 0, has_ended: true }
+}
+
+test "a state that's raised in the middle of a pass is left for the next one" {
+  var row = corridor(4)
+  for _, edit moves in row.exits { moves.sort_by(move => move.to) }
+
+  var learned = load(`[[0,1],[1,1]]`)
+  expect not learned.revise(row, 1).has_ended
+  expect learned.decide_around(row, 3, Set.of([2]), 1, 8) is :go(plan)
+    and plan.steps.map(step => step.to) == [4]
+  expect learned.estimate(row, 3) == :about(1)
+
+  for covered in [[0, 1].list(), [0, 1, 3]] {
+    expect pass_in_one_call(edit learned, row) == covered
+    expect json.encode(learned) == `[[0,2],[1,1],[3,1]]`
+  }
+}
+
+test "a call that fails loses nothing that was set aside" {
+  most = Cost(Int.max_value())
+  world = one_way([(0, 1, most), (1, 2, 1)], goals: [2])
+  var learned = load(`[[0,5],[1,5]]`).carry_over()
+  expect learned.decide(world, 0, 8, 8) fails Overflow {}
+  expect "{Overflow {}}"
+    == "even the best route's costs and estimate add up to more than an Int can hold"
+  expect learned.raised.is_empty()
+
+  expect pass_in_one_call(edit learned, world) == [0, 1]
+  expect learned == load("[[0,{most}],[1,1]]")
 }
