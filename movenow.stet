@@ -12,6 +12,7 @@ part proofs/table, proofs/target, proofs/detour, proofs/approach, proofs/overflo
 import ./learning { Corrected }
 import ./lookahead { Link, Neighborhood }
 import ./pass { Exit, Pass, Visit }
+import ./roster { Roster }
 
 // Costs are whole numbers so that sums are exact. Rounding could lift an estimate past the truth.
 pub type Cost = Int where it > 0
@@ -73,15 +74,10 @@ Overflow is Shown {
 pub type Learned<State: Key + Copy + Owned> {
   // A pass numbers the states by their positions, so no entry is ever removed.
   pub readonly raised: Map<State, Estimate>,
+  roster: Roster<State> = Roster.new(),
   pass: Pass = Pass.new(),
-
-  // From a carry-over until a pass ends, `aside` has the states that are set aside and all that are
-  // raised. Only its keys count, but a Set would take longer to build than a Map does to copy. It
-  // isn't emptied when the pass ends, since that would be too much for one call.
-  is_carried: Bool = false,
-  aside: Map<State, Estimate> = Map(),
-} where pass.covered <= (if is_carried { aside.size } else { raised.size })
-  claim not @is_carried or every state, _ in @raised { @aside.has(state) }
+} where pass.covered <= roster.size(raised)
+  claim @roster.numbers_all(@raised)
 
 Learned<State: Key + Copy + Owned> is Equal {
   fn equals(self, other: Learned<State>) -> Bool { @raised == other.raised }
@@ -338,7 +334,7 @@ fn Learned.remember(edit self, area: Neighborhood<State>, corrected: [Corrected]
 
 fn Learned.raise(edit self, state: State, estimate: Estimate) {
   @raised.set(state, estimate)
-  if @is_carried { @aside.set(state, estimate) }
+  @roster.add(state)
 }
 
 // Returns a table for a world that has changed in any way. It has no estimates, but its first pass
@@ -347,12 +343,7 @@ pub fn Learned.carry_over(self) -> Learned<State> {
   claim result.raised.is_empty() and result.pass.stage() is :over
   claim every state: State { result.holds(state) == @holds(state) }
 
-  Learned { raised: Map(), is_carried: true, aside: @states() }
-}
-
-// Its keys are the states that are raised or set aside.
-fn Learned.states(self) -> read Map<State, Estimate> {
-  if @is_carried { @aside } else { @raised }
+  Learned { raised: Map(), roster: @roster.carry_over(@raised) }
 }
 
 // Does one slice of a pass, which raises the estimates of all the table's states as far as their
@@ -364,12 +355,12 @@ pub fn Learned.revise(edit self, world: any World of State, allowance: Limit) ->
   claim @is_no_lower_than(old self, world)
   claim @is_as_safe_as(old self, world)
 
-  if @pass.stage() is :over { @pass.reset(@states().size) }
+  if @pass.stage() is :over { @pass.reset(@roster.size(@raised)) }
 
   var expanded = 0
   for _turn in 0..allowance {
     invariant expanded == lookahead.moves_from.calls.size and expanded <= _turn
-    invariant @pass.covered <= @states().size
+    invariant @pass.covered <= @roster.size(@raised)
     invariant @is_no_lower_than(old self, world) and @is_as_safe_as(old self, world)
 
     match @pass.stage() {
@@ -384,7 +375,7 @@ pub fn Learned.revise(edit self, world: any World of State, allowance: Limit) ->
   has_ended = @pass.stage() is :over
   if has_ended {
     @pass.reset(0)
-    @is_carried = false
+    @roster.drop_set_aside()
   }
 
   Revision { expanded, has_ended }
@@ -396,7 +387,7 @@ fn Learned.visit_next(edit self, world: any World of State) -> Bool {
   claim identical(@raised, old @raised)
   claim if (old self).has_sound_pass(world) { @has_sound_pass(world) }
 
-  state = @states().key_at(@pass.visited)
+  state = @roster.state_at(@raised, @pass.visited)
   estimate = @estimate(world, state)
   if estimate is :about(floor) and not world.is_goal(state) {
     exits = lookahead.moves_from(world, state).map(move => @exit_for(world, move))
@@ -409,7 +400,7 @@ fn Learned.visit_next(edit self, world: any World of State) -> Bool {
 }
 
 fn Learned.exit_for(self, world: any World of State, move: Move<State>) -> Exit {
-  if @states().position(move.to) is some(number) and number < @pass.covered {
+  if @roster.number_of(@raised, move.to) is some(number) and number < @pass.covered {
     return Exit { cost: move.cost, end: :covered(number) }
   }
 
@@ -421,7 +412,7 @@ fn Learned.store_next(edit self, world: any World of State) {
   claim @is_no_lower_than(old self, world)
   claim @is_as_safe_as(old self, world)
 
-  state = copy @states().key_at(@pass.stored)
+  state = copy @roster.state_at(@raised, @pass.stored)
   revised = @pass.next_result()
   proof result_is_safe(world, old self, old @pass.stored)
 
@@ -780,9 +771,7 @@ pub spec fn Learned.corrects(
 }
 
 // The state is raised or set aside, so the next pass to begin covers it.
-pub spec fn Learned.holds(self, state: State) -> Bool {
-  @raised.has(state) or (@is_carried and @aside.has(state))
-}
+pub spec fn Learned.holds(self, state: State) -> Bool { @roster.holds(@raised, state) }
 
 pub spec fn Learned.is_no_lower_than(
   self,
