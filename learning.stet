@@ -156,14 +156,14 @@ pub fn best_links(links: [Link], corrected: [Corrected], limit: Limit) -> List<L
 }
 
 // The first of the links from node 0 to another with the least cost plus estimate, if that fits.
-pub fn step_aside(links: [Link], corrected: [Corrected]) -> Link? {
+pub fn make_room(links: [Link], corrected: [Corrected]) -> Link? {
   require links.all(link => link.to < corrected.size)
-  claim is_best_aside(links, corrected, result)
+  claim is_best_room(links, corrected, result)
 
   var best: (Link, Distance)? = none
   for done, link in links {
-    invariant is_best_aside(links[..done], corrected, best?.0)
-    invariant if best is some((aside, least)) { distance_aside(corrected, aside) == least }
+    invariant is_best_room(links[..done], corrected, best?.0)
+    invariant if best is some((room, least)) { room_distance(corrected, room) == least }
 
     if link.from != 0 or link.to == 0 { continue }
     :about(rest) = corrected[link.to].estimate else continue

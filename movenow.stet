@@ -301,8 +301,8 @@ fn approach<State: Key + Copy + Owned>(
 
   // Whoever is on the goal may need this state to get off it.
   if path.is_empty() {
-    aside = learning.step_aside(area.free_links(occupied), corrected) else return :wait
-    path.push(aside)
+    room = learning.make_room(area.free_links(occupied), corrected) else return :wait
+    path.push(room)
   }
 
   :go(plan_along(area, path, first.target))
@@ -620,8 +620,8 @@ pub spec fn Learned.makes_room(
   occupied: Set<State>,
   step: Move<State>,
 ) -> Bool {
-  @distance_aside(world, here, occupied, step) is some(least) and every move in world.moves(here) {
-    if @distance_aside(world, here, occupied, move) is some(distance) { least <= distance }
+  @room_distance(world, here, occupied, step) is some(least) and every move in world.moves(here) {
+    if @room_distance(world, here, occupied, move) is some(distance) { least <= distance }
   }
 }
 
@@ -633,11 +633,11 @@ pub spec fn Learned.is_boxed_in(
   occupied: Set<State>,
 ) -> Bool {
   (any move in world.moves(here) { world.is_goal(move.to) and occupied.has(move.to) })
-    and every move in world.moves(here) { @distance_aside(world, here, occupied, move) is none }
+    and every move in world.moves(here) { @room_distance(world, here, occupied, move) is none }
 }
 
 // A move's cost plus the estimate at its end, if it's to another state that's free, and that fits.
-pub spec fn Learned.distance_aside(
+pub spec fn Learned.room_distance(
   self,
   world: any World of State,
   here: State,

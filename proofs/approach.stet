@@ -72,8 +72,8 @@ proof fn approach_is_right<State: Key + Copy + Owned>(
 
   // The first move of any free way out would make room, so the character doesn't wait if it has
   // one.
-  aside = learning.step_aside(open.links, corrected)
-  aside_makes_room(world, before, after, open, corrected, occupied, aside)
+  room = learning.make_room(open.links, corrected)
+  room_is_best(world, before, after, open, corrected, occupied, room)
   if around[0].best is some(free) {
     next = open.links[free.link].to
     chosen_way_is_free(world, before, open, around, inside, occupied, onto_goals: false, next)
@@ -97,28 +97,28 @@ spec fn moves_along<State: Key + Copy + Owned>(
     + [Move<State> { to: area.states.key_at(last.to), cost: last.cost }]
 }
 
-// Carries what `step_aside` claims of links over to the world's moves and the new table.
-proof fn aside_makes_room<State: Key + Copy + Owned>(
+// Carries what `make_room` claims of links over to the world's moves and the new table.
+proof fn room_is_best<State: Key + Copy + Owned>(
   world: any World of State,
   before: Learned<State>,
   after: Learned<State>,
   open: Neighborhood<State>,
   corrected: [Corrected],
   occupied: Set<State>,
-  aside: Link?,
+  room: Link?,
 ) {
   require open.mirrors_around(world, before, occupied, onto_goals: false)
   require corrected.size == open.nodes.size, after.agrees_with(world, open, corrected)
   require open.nodes.size > 0, open.nodes[0].kind is :expanded
-  require learning.is_best_aside(open.links, corrected, aside)
+  require learning.is_best_room(open.links, corrected, room)
 
   spec here = open.states.key_at(0)
 
-  claim if aside is some(link) {
+  claim if room is some(link) {
     step = Move<State> { to: open.states.key_at(link.to), cost: link.cost }
     world.moves(here).has(step) and after.makes_room(world, here, occupied, step)
   } else {
-    every move in world.moves(here) { after.distance_aside(world, here, occupied, move) is none }
+    every move in world.moves(here) { after.room_distance(world, here, occupied, move) is none }
   }
 }
 

@@ -49,16 +49,16 @@ pub spec fn is_chosen(links: [Link], corrected: [Corrected], node: Int, link: Li
 }
 
 // A link's cost plus the estimate at its end, if it's one that can make room at node 0.
-pub spec fn distance_aside(corrected: [Corrected], link: Link) -> Int? {
+pub spec fn room_distance(corrected: [Corrected], link: Link) -> Int? {
   if link.from != 0 or link.to == 0 { return none }
   some(:about(rest)) = corrected.get(link.to)?.estimate else return none
   if link.cost + rest <= largest_estimate { link.cost + rest } else { none }
 }
 
-pub spec fn is_best_aside(links: [Link], corrected: [Corrected], found: Link?) -> Bool {
-  aside = found else return every link in links { distance_aside(corrected, link) is none }
-  links.has(aside) and distance_aside(corrected, aside) is some(least) and every link in links {
-    if distance_aside(corrected, link) is some(distance) { least <= distance }
+pub spec fn is_best_room(links: [Link], corrected: [Corrected], found: Link?) -> Bool {
+  room = found else return every link in links { room_distance(corrected, link) is none }
+  links.has(room) and room_distance(corrected, room) is some(least) and every link in links {
+    if room_distance(corrected, link) is some(distance) { least <= distance }
   }
 }
 
