@@ -2,7 +2,7 @@
 part proofs/learning_terms
 
 import ./lookahead { Link, Node, are_linked, count_expanded }
-import ./movenow { Bounds, Distance, Estimate, Limit }
+import ./movenow { Cost, Distance, Estimate, Limit }
 
 // An estimate stops here, so it's still no more than the truth if a way is too long for an Int.
 const largest_estimate: Distance = Int.max_value()

@@ -1,5 +1,3 @@
-import ./movenow { Cost }
-
 const goal = Node { kind: :goal, estimate: :about(0) }
 
 fn inside(guess: Distance) -> Node { Node { kind: :expanded, estimate: :about(guess) } }

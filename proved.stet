@@ -5,8 +5,8 @@ part proofs/routes, proofs/arrival
 import ./listed { Listed }
 import ./lookahead { explore, moves_from }
 import ./movenow {
-  Bounds, Decision, DecisionAround, Distance, Learned, Limit, Move, Revision, are_free_moves,
-  cost_of, end_of, is_high_by_at_most, is_way_out, reaches_goal,
+  Decision, DecisionAround, Distance, Learned, Limit, Move, Revision, are_free_moves, cost_of,
+  end_of, is_high_by_at_most, is_way_out, reaches_goal,
 }
 
 pub type Route = List<Move<Int>>
@@ -26,12 +26,7 @@ pub fn decide(
   claim if fails { (old learned).looks_too_far(world, here) }
 
   // Even with no route, a call only fails if its sums could be too large.
-  claim every most: Bounds {
-    if (old learned).is_within(world, most)
-        and (allowance + 1) * most.cost + most.estimate <= Int.max_value() {
-      succeeds
-    }
-  }
+  claim if fails { (old learned).may_overflow(world, allowance + 1) }
 
   claim if succeeds { (result is :at_goal) == world.is_goal(here) }
   claim if succeeds and result is :go(plan) {
@@ -99,12 +94,7 @@ pub fn decide_around(
   claim never panics
   claim if fails { identical(learned, old learned) }
   claim if fails { (old learned).looks_too_far(world, here) }
-  claim every most: Bounds {
-    if (old learned).is_within(world, most)
-        and (allowance + 1) * most.cost + most.estimate <= Int.max_value() {
-      succeeds
-    }
-  }
+  claim if fails { (old learned).may_overflow(world, allowance + 1) }
 
   claim if succeeds { (result is :at_goal) == world.is_goal(here) }
   claim if succeeds and result is :go(plan) {

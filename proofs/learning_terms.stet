@@ -111,6 +111,11 @@ spec fn is_last_into(links: [Link], node: Int, end: Int, found: Size?) -> Bool {
     and every n in 0..end { links[n].to != node or (found is some(at) and n <= at) }
 }
 
+// The dearest that any move costs, and the highest that any estimate is.
+pub spec data Bounds { cost: Cost, estimate: Distance }
+
+pub spec fn Bounds.sum_of(self, moves: Int) -> Int { moves * @cost + @estimate }
+
 // The costs and estimates are within the bounds, and those are too low for any sum to overflow.
 pub spec fn must_fit(nodes: [Node], links: [Link], most: Bounds) -> Bool {
   most.sum_of(count_expanded(nodes) + 1) <= largest_estimate
