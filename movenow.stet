@@ -8,7 +8,7 @@ must not panic
 must terminate
 
 part terms
-part proofs/table, proofs/target, proofs/detour, proofs/approach, proofs/overflow, proofs/revision
+part proofs/table, proofs/ways, proofs/target, proofs/detour, proofs/approach, proofs/revision
 
 import ./learning { Bounds, Corrected }
 import ./lookahead { Link, Neighborhood }
@@ -216,12 +216,12 @@ pub fn Learned.decide_around(
 
   claim if succeeds and result is :wait {
     seen = lookahead.explore(world, old self, here, allowance, occupied)
-    (old self).no_detour_beats(world, seen.expanded_states(), here, occupied, Int.max_value() + 1)
+    @has_to_wait(old self, world, seen.expanded_states(), here, occupied)
   }
 
-  claim if succeeds {
+  claim if succeeds and result is :go(plan) and occupied.has(plan.target) {
     seen = lookahead.explore(world, old self, here, allowance, occupied)
-    @heeds_taken_goals(old self, world, seen.expanded_states(), here, occupied, max_steps, result)
+    @walks_up_to_goal(old self, world, seen.expanded_states(), here, occupied, max_steps, plan)
   }
 
   if world.is_goal(here) { return :at_goal }
@@ -243,8 +243,8 @@ pub fn Learned.decide_around(
 
   spec inside = area.expanded_states()
   spec open = Neighborhood { ..area, links: free }
-  proof filtering_mirrors(world, old self, area, free, occupied, onto_goals: false)
-  proof no_detour_looks_better(world, old self, open, around, inside, occupied, onto_goals: false)
+  proof filtering_mirrors(world, old self, area, free, others(occupied, here))
+  proof no_way_looks_better(world, old self, open, around, inside, others(occupied, here))
   proof approach_is_right(
     world,
     old self,

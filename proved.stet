@@ -110,13 +110,13 @@ pub fn decide_around(
   // It never stands still if it has a free way onward that fits in an Int.
   claim if succeeds and result is :wait {
     inside = explore(world, old learned, here, allowance, occupied).expanded_states()
-    (old learned).no_detour_beats(world, inside, here, occupied, Int.max_value() + 1)
+    learned.has_to_wait(old learned, world, inside, here, occupied)
   }
 
   // It doesn't give up on a goal because someone's standing on it.
-  claim if succeeds {
+  claim if succeeds and result is :go(plan) and occupied.has(plan.target) {
     inside = explore(world, old learned, here, allowance, occupied).expanded_states()
-    learned.heeds_taken_goals(old learned, world, inside, here, occupied, max_steps, result)
+    learned.walks_up_to_goal(old learned, world, inside, here, occupied, max_steps, plan)
   }
 
   claim learned.is_no_lower_than(old learned, world)

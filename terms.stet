@@ -2,8 +2,7 @@
 // a claim or to write one.
 part of movenow
 
-// The steps begin a route of best moves through the expanded states to the plan's target. By the
-// estimates before the call, no way out of those states looks better.
+// The steps begin a best way out, which is made of best moves and looks as long as `here` now does.
 pub spec fn Learned.heads_for_best_target(
   self,
   earlier: Learned<State>,
@@ -14,24 +13,15 @@ pub spec fn Learned.heads_for_best_target(
   plan: Plan<State>,
 ) -> Bool {
   :about(best) = @estimate(world, here) else return false
-  (any way: Way<State> {
-    is_way_out(world, inside, here, way.moves)
-      and end_of(here, way.moves) == plan.target
-      and plan.steps.size == min(way.moves.size, max_steps)
-      and plan.steps.is_prefix_of(way.moves)
+  any way: Way<State> {
+    earlier.best_outlook(world, inside, here, SpecSet(), way.moves) == best
+      and plan.follows(here, way.moves, max_steps)
       and @are_best_moves(world, here, way.moves)
-      and earlier.outlook(world, here, way.moves) == best
-  })
-    and every other: Way<State> {
-      if is_way_out(world, inside, here, other.moves)
-          and earlier.outlook(world, here, other.moves) is some(outlook) {
-        best <= outlook
-      }
-    }
+  }
 }
 
-// The steps begin a route through the expanded states to the plan's target, which enters no
-// occupied state. No other such way out of those states looks better.
+// The steps begin a best way out that meets nobody. Unless it ends at a goal, no way would look
+// shorter even if nobody were on the goals.
 pub spec fn Learned.takes_best_detour(
   self,
   world: any World of State,
@@ -41,41 +31,126 @@ pub spec fn Learned.takes_best_detour(
   max_steps: Int,
   plan: Plan<State>,
 ) -> Bool {
+  blocked = others(occupied, here)
   any way: Way<State> {
-    is_way_out(world, inside, here, way.moves)
+    @best_outlook(world, inside, here, blocked, way.moves) is some(best)
+      and plan.follows(here, way.moves, max_steps)
       and are_free_moves(world, here, occupied, way.moves)
-      and end_of(here, way.moves) == plan.target
-      and plan.steps.size == min(way.moves.size, max_steps)
-      and plan.steps.is_prefix_of(way.moves)
-      and @outlook(world, here, way.moves) is some(best)
-      and @no_detour_beats(world, inside, here, occupied, best)
+      and (world.is_goal(plan.target)
+        or @no_way_beats(world, inside, here, except_goals(world, blocked), best))
   }
 }
 
-// No way out of the expanded states looks shorter than `best`, unless someone else is on it.
-pub spec fn Learned.no_detour_beats(
+// The target is a goal, at the end of a best way out if nobody were on the goals. The steps stop
+// just short of it or at `max_steps`, or make room if it's only one move away.
+pub spec fn Learned.walks_up_to_goal(
   self,
+  earlier: Learned<State>,
   world: any World of State,
   inside: [State],
   here: State,
   occupied: Set<State>,
+  max_steps: Int,
+  plan: Plan<State>,
+) -> Bool {
+  blocked = except_goals(world, others(occupied, here))
+  world.is_goal(plan.target) and any way: Way<State> {
+    earlier.best_outlook(world, inside, here, blocked, way.moves) is some(best)
+      and best <= Int.max_value()
+      and if way.moves.size > 1 {
+        plan.follows(here, way.moves, min(way.moves.size - 1, max_steps))
+      } else {
+        end_of(here, way.moves) == plan.target
+          and plan.steps.size == 1
+          and @makes_room(world, here, occupied, plan.steps[0])
+      }
+  }
+}
+
+// No way out that meets nobody fits in an Int. Nor does one to a taken goal, unless the character
+// is already beside it with no room to make.
+pub spec fn Learned.has_to_wait(
+  self,
+  earlier: Learned<State>,
+  world: any World of State,
+  inside: [State],
+  here: State,
+  occupied: Set<State>,
+) -> Bool {
+  blocked = others(occupied, here)
+  too_long = Int.max_value() + 1
+  earlier.no_way_beats(world, inside, here, blocked, too_long)
+    and (earlier.no_way_beats(world, inside, here, except_goals(world, blocked), too_long)
+      or @is_boxed_in(world, here, occupied))
+}
+
+// The moves end at the plan's target, and its steps are as many of them as the limit allows.
+pub spec fn Plan.follows<State: Key + Copy + Owned>(
+  self,
+  here: State,
+  moves: [Move<State>],
+  limit: Int,
+) -> Bool {
+  end_of(here, moves) == @target
+    and @steps.size == min(moves.size, limit)
+    and @steps.is_prefix_of(moves)
+}
+
+// How long the moves look, if they're a best way out of those that avoid the blocked states.
+pub spec fn Learned.best_outlook(
+  self,
+  world: any World of State,
+  inside: [State],
+  here: State,
+  blocked: SpecSet<State>,
+  moves: [Move<State>],
+) -> Int? {
+  if not (is_way_out(world, inside, here, moves) and avoids(blocked, moves)) { return none }
+  outlook = try @outlook(world, here, moves)
+  if @no_way_beats(world, inside, here, blocked, outlook) { outlook } else { none }
+}
+
+// No way out that avoids the blocked states looks shorter than `best`.
+pub spec fn Learned.no_way_beats(
+  self,
+  world: any World of State,
+  inside: [State],
+  here: State,
+  blocked: SpecSet<State>,
   best: Int,
 ) -> Bool {
   every other: Way<State> {
     if is_way_out(world, inside, here, other.moves)
-        and meets_nobody(here, occupied, other.moves)
+        and avoids(blocked, other.moves)
         and @outlook(world, here, other.moves) is some(outlook) {
       best <= outlook
     }
   }
 }
 
-pub spec fn meets_nobody<State: Key + Copy + Owned>(
-  here: State,
-  occupied: Set<State>,
+pub spec fn avoids<State: Key + Copy + Owned>(
+  blocked: SpecSet<State>,
   moves: [Move<State>],
 ) -> Bool {
-  every move in moves { move.to == here or not occupied.has(move.to) }
+  every move in moves { not blocked.has(move.to) }
+}
+
+// The states that someone else is standing on.
+pub spec fn others<State: Key + Copy + Owned>(occupied: Set<State>, here: State) -> SpecSet<State> {
+  claim every state: State { result.has(state) == (state != here and occupied.has(state)) }
+
+  SpecSet.of(occupied.keys()).without(here)
+}
+
+pub spec fn except_goals<State: Key + Copy + Owned>(
+  world: any World of State,
+  states: SpecSet<State>,
+) -> SpecSet<State> {
+  claim every state: State {
+    result.has(state) == (states.has(state) and not world.is_goal(state))
+  }
+
+  states.filter(state => not world.is_goal(state))
 }
 
 // Each step is a legal move from where the last one ended, and none enters an occupied state.
@@ -91,105 +166,7 @@ pub spec fn are_free_moves<State: Key + Copy + Owned>(
   }
 }
 
-// A character heads for a taken goal if that's its best way, unless it has a plan for a free one.
-// It only waits short of one if it's beside it, with no room to make.
-pub spec fn Learned.heeds_taken_goals(
-  self,
-  earlier: Learned<State>,
-  world: any World of State,
-  inside: [State],
-  here: State,
-  occupied: Set<State>,
-  max_steps: Int,
-  decision: DecisionAround<State>,
-) -> Bool {
-  match decision {
-    :go(plan) => if occupied.has(plan.target) {
-      @walks_up_to_goal(earlier, world, inside, here, occupied, max_steps, plan)
-    } else {
-      world.is_goal(plan.target)
-        or earlier.beats_taken_goals(world, inside, here, occupied, plan.target)
-    }
-    :wait => earlier.no_hopeful_way_beats(world, inside, here, occupied, Int.max_value() + 1)
-      or @is_boxed_in(world, here, occupied)
-    :at_goal | :no_route => true
-  }
-}
-
-// The target is a goal, at the end of the best way out if nobody were on the goals. The steps stop
-// just short of it or at `max_steps`, or make room if it's only one move away.
-pub spec fn Learned.walks_up_to_goal(
-  self,
-  earlier: Learned<State>,
-  world: any World of State,
-  inside: [State],
-  here: State,
-  occupied: Set<State>,
-  max_steps: Int,
-  plan: Plan<State>,
-) -> Bool {
-  world.is_goal(plan.target) and any way: Way<State> {
-    is_way_out(world, inside, here, way.moves)
-      and is_hopeful(world, here, occupied, way.moves)
-      and end_of(here, way.moves) == plan.target
-      and earlier.outlook(world, here, way.moves) is some(best)
-      and best <= Int.max_value()
-      and earlier.no_hopeful_way_beats(world, inside, here, occupied, best)
-      and if way.moves.size > 1 {
-        plan.steps.size == min(way.moves.size - 1, max_steps) and plan.steps.is_prefix_of(way.moves)
-      } else {
-        plan.steps.size == 1 and @makes_room(world, here, occupied, plan.steps[0])
-      }
-  }
-}
-
-// A free way out ends at the target, and no way to a taken goal looks shorter.
-pub spec fn Learned.beats_taken_goals(
-  self,
-  world: any World of State,
-  inside: [State],
-  here: State,
-  occupied: Set<State>,
-  target: State,
-) -> Bool {
-  any way: Way<State> {
-    is_way_out(world, inside, here, way.moves)
-      and are_free_moves(world, here, occupied, way.moves)
-      and end_of(here, way.moves) == target
-      and @outlook(world, here, way.moves) is some(best)
-      and @no_hopeful_way_beats(world, inside, here, occupied, best)
-  }
-}
-
-pub spec fn Learned.no_hopeful_way_beats(
-  self,
-  world: any World of State,
-  inside: [State],
-  here: State,
-  occupied: Set<State>,
-  best: Int,
-) -> Bool {
-  every other: Way<State> {
-    if is_way_out(world, inside, here, other.moves)
-        and is_hopeful(world, here, occupied, other.moves)
-        and @outlook(world, here, other.moves) is some(outlook) {
-      best <= outlook
-    }
-  }
-}
-
-// The moves meet nobody, except on a goal.
-pub spec fn is_hopeful<State: Key + Copy + Owned>(
-  world: any World of State,
-  here: State,
-  occupied: Set<State>,
-  moves: [Move<State>],
-) -> Bool {
-  every move in moves {
-    move.to == here or not occupied.has(move.to) or world.is_goal(move.to)
-  }
-}
-
+// The step is the free move to another state with the least cost plus estimate.
 pub spec fn Learned.makes_room(
   self,
   world: any World of State,

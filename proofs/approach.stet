@@ -15,18 +15,18 @@ proof fn approach_is_right<State: Key + Copy + Owned>(
 ) {
   spec open = Neighborhood { ..area, links: area.free_links(occupied) }
 
-  require has_learned(world, before, after, area, corrected, inside)
-  require has_planned(world, before, open, around, inside, occupied, onto_goals: false)
   require area.nodes.size > 0, area.nodes[0].kind is :expanded
 
   spec here = area.states.key_at(0)
-  spec best = if around[0].best is none { Int.max_value() + 1 } else { distance_at(around, 0) }
+  spec everyone = others(occupied, here)
+  spec off_goals = except_goals(world, everyone)
 
-  require before.no_detour_beats(world, inside, here, occupied, best)
+  require area.mirrors(world, before), has_learned(world, before, after, area, corrected, inside)
+  require is_solved(world, before, open, around, inside, everyone)
 
   claim if approach(area, corrected, occupied, max_steps) returns answer {
     match answer {
-      none => before.no_hopeful_way_beats(world, inside, here, occupied, best)
+      none => before.no_way_beats(world, inside, here, off_goals, best_distance(around))
       some(:go(plan)) => occupied.has(plan.target)
         and 1 <= plan.steps.size <= max_steps
         and are_free_moves(world, here, occupied, plan.steps)
@@ -37,24 +37,24 @@ proof fn approach_is_right<State: Key + Copy + Owned>(
   }
 
   if not area.has_taken_goal(occupied) {
-    no_detour_looks_better(world, before, open, around, inside, occupied, onto_goals: true)
+    no_way_looks_better(world, before, open, around, inside, off_goals)
     return
   }
 
   links = area.hopeful_links(occupied)
   near = Neighborhood { ..area, links }
-  filtering_mirrors(world, before, area, links, occupied, onto_goals: true)
+  filtering_mirrors(world, before, area, links, off_goals)
   if not (learning.correct(area.nodes, links) returns _) { return }
   hopeful = learning.correct(area.nodes, links)
-  no_detour_looks_better(world, before, near, hopeful, inside, occupied, onto_goals: true)
+  no_way_looks_better(world, before, near, hopeful, inside, off_goals)
   first = hopeful[0].best else return
-  chosen_way_is_free(world, before, near, hopeful, inside, occupied, onto_goals: true, 0)
+  chosen_way_leads_out(world, before, near, hopeful, inside, off_goals, 0)
   way = chosen_way(near, hopeful, 0)
   only_the_end_is_taken(world, inside, here, way)
 
   // A best way that doesn't end at a taken goal is free, so the plan is already as good.
   if not area.is_taken_goal(first.target, occupied) {
-    detour_is_found(world, before, open, around, inside, occupied, onto_goals: false, 0, way)
+    way_is_found(world, before, open, around, inside, everyone, 0, way)
     return
   }
 
@@ -76,9 +76,9 @@ proof fn approach_is_right<State: Key + Copy + Owned>(
   room_is_best(world, before, after, open, corrected, occupied, room)
   if around[0].best is some(free) {
     next = open.links[free.link].to
-    chosen_way_is_free(world, before, open, around, inside, occupied, onto_goals: false, next)
+    chosen_way_leads_out(world, before, open, around, inside, everyone, next)
     onward = chosen_way(open, around, next)
-    no_way_looks_better(world, before, after, area, corrected, inside, next, onward)
+    way_is_found(world, before, area, corrected, inside, SpecSet(), next, onward)
   }
 }
 
@@ -107,9 +107,9 @@ proof fn room_is_best<State: Key + Copy + Owned>(
   occupied: Set<State>,
   room: Link?,
 ) {
-  require open.mirrors_around(world, before, occupied, onto_goals: false)
-  require corrected.size == open.nodes.size, after.agrees_with(world, open, corrected)
   require open.nodes.size > 0, open.nodes[0].kind is :expanded
+  require open.mirrors_around(world, before, others(occupied, open.states.key_at(0)))
+  require corrected.size == open.nodes.size, after.agrees_with(world, open, corrected)
   require learning.is_best_room(open.links, corrected, room)
 
   spec here = open.states.key_at(0)

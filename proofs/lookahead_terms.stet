@@ -22,31 +22,18 @@ pub spec fn Neighborhood.mirrors(self, world: any World of State, learned: Learn
   @has_true_nodes(world, learned) and @has_only_moves(world) and @has_all_moves(world)
 }
 
-// With `onto_goals`, an occupied goal counts as free.
-pub spec fn is_free<State: Key + Copy + Owned>(
-  world: any World of State,
-  occupied: Set<State>,
-  state: State,
-  onto_goals: Bool,
-) -> Bool {
-  not occupied.has(state) or (onto_goals and world.is_goal(state))
-}
-
-// Like `mirrors`, but with only the moves into free states.
+// Like `mirrors`, but without the moves into blocked states.
 pub spec fn Neighborhood.mirrors_around(
   self,
   world: any World of State,
   learned: Learned<State>,
-  occupied: Set<State>,
-  onto_goals: Bool,
+  blocked: SpecSet<State>,
 ) -> Bool {
   @has_true_nodes(world, learned)
     and @has_only_moves(world)
-    and (every link in @links {
-      link.to == 0 or is_free(world, occupied, @states.key_at(link.to), onto_goals)
-    })
+    and (every link in @links { not blocked.has(@states.key_at(link.to)) })
     and every n, node in @nodes {
-      if node.kind is :expanded { @has_free_moves_of(world, occupied, onto_goals, n) }
+      if node.kind is :expanded { @has_free_moves_of(world, blocked, n) }
     }
 }
 
@@ -93,12 +80,11 @@ spec fn Neighborhood.has_all_moves(self, world: any World of State) -> Bool {
 pub spec fn Neighborhood.has_free_moves_of(
   self,
   world: any World of State,
-  occupied: Set<State>,
-  onto_goals: Bool,
+  blocked: SpecSet<State>,
   node: Int,
 ) -> Bool {
   every move in world.moves(@states.key_at(node)) {
-    if move.to == @states.key_at(0) or is_free(world, occupied, move.to, onto_goals) {
+    if not blocked.has(move.to) {
       any link in @links { @is_link_for(link, node, move) }
     }
   }
