@@ -107,8 +107,7 @@ pub fn Neighborhood.free_links(self, occupied: Set<State>) -> List<Link> {
   @links.filter(link => not @is_occupied(link.to, occupied))
 }
 
-// The same, as though the occupied goals were free.
-pub fn Neighborhood.hopeful_links(self, occupied: Set<State>) -> List<Link> {
+pub fn Neighborhood.links_if_goals_were_free(self, occupied: Set<State>) -> List<Link> {
   claim are_linked(@nodes, result)
 
   @links.filter(link => @nodes[link.to].kind is :goal or not @is_occupied(link.to, occupied))

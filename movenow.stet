@@ -8,11 +8,12 @@ must not panic
 must terminate
 
 part terms
-part proofs/table, proofs/ways, proofs/target, proofs/detour, proofs/approach, proofs/revision
+part proofs/table, proofs/ways, proofs/target, proofs/around, proofs/revision
 
 import ./learning { Bounds, Corrected }
-import ./lookahead { Link, Neighborhood }
+import ./lookahead { Link, Neighborhood, moves_from }
 import ./pass { Exit, Pass, Visit }
+import ./planning { best_plan, plan_around }
 import ./roster { Roster }
 
 // Costs are whole numbers so that sums are exact. Rounding could lift an estimate past the truth.
@@ -124,25 +125,15 @@ pub fn Learned.decide(
 ) -> Decision<State> fails Overflow {
   claim terminates
   claim never panics
-  claim lookahead.moves_from.calls.size <= allowance
-  claim if succeeds and result is :go(plan) { plan.expanded == lookahead.moves_from.calls.size }
-  claim if fails { identical(self, old self) }
-  claim if fails { @looks_too_far(world, here) }
-  claim if fails { @may_overflow(world, lookahead.moves_from.calls.size + 1) }
-  claim @is_correction_of(old self, world)
-  claim if (old self).has_sound_pass(world) { @has_sound_pass(world) }
-  claim if succeeds { (result is :at_goal) == world.is_goal(here) }
+  claim moves_from.calls.size <= allowance
+  claim if succeeds and result is :go(plan) { plan.expanded == moves_from.calls.size }
+  claim if fails {
+    identical(self, old self) and @is_too_far(world, here, moves_from.calls.size)
+  }
+
+  claim @is_correction_of(old self, world) and @keeps_pass_sound(old self, world)
   claim if succeeds {
-    (result is :no_route) == (@estimate(world, here) is :unreachable)
-  }
-
-  claim if succeeds and result is :go(plan) {
-    1 <= plan.steps.size <= max_steps and @are_best_moves(world, here, plan.steps)
-  }
-
-  claim if succeeds and result is :go(plan) {
-    seen = lookahead.explore(world, old self, here, allowance)
-    @heads_for_best_target(old self, world, seen.expanded_states(), here, max_steps, plan)
+    @is_right_alone(old self, world, here, allowance, max_steps, result)
   }
 
   if world.is_goal(here) { return :at_goal }
@@ -155,22 +146,9 @@ pub fn Learned.decide(
 
   @remember(area, corrected)
   proof learning_corrects(world, old self, self, area, corrected)
-  proof visits_stay_true(world, old self, self)
+  proof best_plan_is_right(world, old self, self, area, corrected, max_steps)
 
-  first = corrected[0].best else return :no_route
-  path = learning.best_links(area.links, corrected, max_steps)
-  plan = plan_along(area, path, first.target)
-  proof plan_heads_for_best_target(
-    world,
-    old self,
-    self,
-    area,
-    corrected,
-    area.expanded_states(),
-    path,
-    max_steps,
-    plan,
-  )
+  plan = best_plan(area, area.links, corrected, max_steps) else return :no_route
   :go(plan)
 }
 
@@ -189,135 +167,37 @@ pub fn Learned.decide_around(
 ) -> DecisionAround<State> fails Overflow {
   claim terminates
   claim never panics
-  claim every lookahead.moves_from<State>(_, state) returned _ {
-    state == here or not occupied.has(state)
+  claim every moves_from<State>(_, state) returned _ { state == here or not occupied.has(state) }
+  claim moves_from.calls.size <= allowance
+  claim if succeeds and result is :go(plan) { plan.expanded == moves_from.calls.size }
+  claim if fails {
+    identical(self, old self) and @is_too_far(world, here, moves_from.calls.size)
   }
 
-  claim lookahead.moves_from.calls.size <= allowance
-  claim if succeeds and result is :go(plan) { plan.expanded == lookahead.moves_from.calls.size }
-  claim if fails { identical(self, old self) }
-  claim if fails { @looks_too_far(world, here) }
-  claim if fails { @may_overflow(world, lookahead.moves_from.calls.size + 1) }
-  claim @is_correction_of(old self, world)
-  claim if (old self).has_sound_pass(world) { @has_sound_pass(world) }
-  claim if succeeds { (result is :at_goal) == world.is_goal(here) }
+  claim @is_correction_of(old self, world) and @keeps_pass_sound(old self, world)
   claim if succeeds {
-    (result is :no_route) == (@estimate(world, here) is :unreachable)
-  }
-
-  claim if succeeds and result is :go(plan) {
-    1 <= plan.steps.size <= max_steps and are_free_moves(world, here, occupied, plan.steps)
-  }
-
-  claim if succeeds and result is :go(plan) and not occupied.has(plan.target) {
-    seen = lookahead.explore(world, old self, here, allowance, occupied)
-    (old self).takes_best_detour(world, seen.expanded_states(), here, occupied, max_steps, plan)
-  }
-
-  claim if succeeds and result is :wait {
-    seen = lookahead.explore(world, old self, here, allowance, occupied)
-    @has_to_wait(old self, world, seen.expanded_states(), here, occupied)
-  }
-
-  claim if succeeds and result is :go(plan) and occupied.has(plan.target) {
-    seen = lookahead.explore(world, old self, here, allowance, occupied)
-    @walks_up_to_goal(old self, world, seen.expanded_states(), here, occupied, max_steps, plan)
+    @is_right_around(old self, world, here, occupied, allowance, max_steps, result)
   }
 
   if world.is_goal(here) { return :at_goal }
   area = lookahead.explore(world, self, here, allowance, occupied)
 
   // The others will move on, so the table learns from every move. Only the plan goes round them.
-  corrected = learning.correct(area.nodes, area.links)
+  for_table = learning.correct(area.nodes, area.links)
   free = area.free_links(occupied)
-  around = learning.correct(area.nodes, free)
-  if corrected[0].is_too_far() and around[0].is_too_far() {
-    proof every_route_looks_too_far(world, self, area, corrected)
+  for_detour = learning.correct(area.nodes, free)
+  if for_table[0].is_too_far() and for_detour[0].is_too_far() {
+    proof every_route_looks_too_far(world, self, area, for_table)
     fail Overflow {}
   }
 
-  @remember(area, corrected)
-  proof learning_corrects(world, old self, self, area, corrected)
-  proof visits_stay_true(world, old self, self)
-  if corrected[0].estimate is :unreachable { return :no_route }
+  @remember(area, for_table)
+  proof learning_corrects(world, old self, self, area, for_table)
+  if for_table[0].estimate is :unreachable { return :no_route }
 
-  spec inside = area.expanded_states()
-  spec open = Neighborhood { ..area, links: free }
-  proof filtering_mirrors(world, old self, area, free, others(occupied, here))
-  proof no_way_looks_better(world, old self, open, around, inside, others(occupied, here))
-  proof approach_is_right(
-    world,
-    old self,
-    self,
-    area,
-    corrected,
-    around,
-    inside,
-    occupied,
-    max_steps,
-  )
-
-  sees_free_goal = around[0].best is some(best) and area.nodes[best.target].kind is :goal
-  if not sees_free_goal and approach(area, corrected, occupied, max_steps) is some(decision) {
-    return decision
-  }
-
-  first = around[0].best else return :wait
-  path = learning.best_links(free, around, max_steps)
-  plan = plan_along(area, path, first.target)
-  proof plan_takes_best_detour(
-    world,
-    old self,
-    open,
-    around,
-    inside,
-    occupied,
-    path,
-    max_steps,
-    plan,
-  )
+  proof answer_is_right(world, old self, self, area, for_detour, for_table, occupied, max_steps)
+  plan = plan_around(area, free, for_detour, for_table, occupied, max_steps) else return :wait
   :go(plan)
-}
-
-// The answer for a character whose best way would end at an occupied goal, if the goals were free.
-fn approach<State: Key + Copy + Owned>(
-  area: Neighborhood<State>,
-  corrected: [Corrected],
-  occupied: Set<State>,
-  max_steps: Limit,
-) -> DecisionAround<State>? {
-  require area.nodes.size > 0, corrected.size == area.nodes.size
-  claim if occupied.is_empty() { result is none }
-
-  // Most calls meet no such goal, and needn't pay for a third correction.
-  if not area.has_taken_goal(occupied) { return none }
-
-  links = area.hopeful_links(occupied)
-  hopeful = learning.correct(area.nodes, links)
-  first = try hopeful[0].best
-  if not area.is_taken_goal(first.target, occupied) { return none }
-
-  var path = learning.best_links(links, hopeful, max_steps)
-  if path[path.size - 1].to == first.target { _ = path.pop() }
-
-  // Whoever is on the goal may need this state to get off it.
-  if path.is_empty() {
-    room = learning.make_room(area.free_links(occupied), corrected) else return :wait
-    path.push(room)
-  }
-
-  :go(plan_along(area, path, first.target))
-}
-
-// This is inline so that its indexes are proved from what its callers know.
-inline fn plan_along<State: Key + Copy + Owned>(
-  area: Neighborhood<State>,
-  path: [Link],
-  target: Size,
-) -> Plan<State> {
-  steps = path.map(link => Move<State> { to: area.states.key_at(link.to), cost: link.cost })
-  expanded = lookahead.count_expanded(area.nodes)
-  Plan { steps, target: area.states.key_at(target), expanded }
 }
 
 fn Learned.remember(edit self, area: Neighborhood<State>, corrected: [Corrected]) {
@@ -352,7 +232,7 @@ pub fn Learned.carry_over(self) -> Learned<State> {
 pub fn Learned.revise(edit self, world: any World of State, allowance: Limit) -> Revision {
   claim terminates
   claim never panics
-  claim result.expanded == lookahead.moves_from.calls.size and result.expanded <= allowance
+  claim result.expanded == moves_from.calls.size and result.expanded <= allowance
   claim @is_no_lower_than(old self, world)
   claim @is_as_safe_as(old self, world)
 
@@ -360,7 +240,7 @@ pub fn Learned.revise(edit self, world: any World of State, allowance: Limit) ->
 
   var expanded = 0
   for _turn in 0..allowance {
-    invariant expanded == lookahead.moves_from.calls.size and expanded <= _turn
+    invariant expanded == moves_from.calls.size and expanded <= _turn
     invariant @pass.covered <= @roster.size(@raised)
     invariant @is_no_lower_than(old self, world) and @is_as_safe_as(old self, world)
 
@@ -386,12 +266,12 @@ pub fn Learned.revise(edit self, world: any World of State, allowance: Limit) ->
 fn Learned.visit_next(edit self, world: any World of State) -> Bool {
   require @pass.stage() is :visiting
   claim identical(@raised, old @raised)
-  claim if (old self).has_sound_pass(world) { @has_sound_pass(world) }
+  claim @keeps_pass_sound(old self, world)
 
   state = @roster.state_at(@raised, @pass.visited)
   estimate = @estimate(world, state)
   if estimate is :about(floor) and not world.is_goal(state) {
-    exits = lookahead.moves_from(world, state).map(move => @exit_for(world, move))
+    exits = moves_from(world, state).map(move => @exit_for(world, move))
     @pass.visit(floor, exits)
     return true
   }
@@ -401,6 +281,8 @@ fn Learned.visit_next(edit self, world: any World of State) -> Bool {
 }
 
 fn Learned.exit_for(self, world: any World of State, move: Move<State>) -> Exit {
+  claim @stands_for(world, result, move)
+
   if @roster.number_of(@raised, move.to) is some(number) and number < @pass.covered {
     return Exit { cost: move.cost, end: :covered(number) }
   }

@@ -2,6 +2,65 @@
 // a claim or to write one.
 part of movenow
 
+// What `decide` may answer, given the tables before and after the call.
+spec fn Learned.is_right_alone(
+  self,
+  earlier: Learned<State>,
+  world: any World of State,
+  here: State,
+  allowance: Limit,
+  max_steps: Int,
+  decision: Decision<State>,
+) -> Bool {
+  if world.is_goal(here) { return decision is :at_goal }
+  if @estimate(world, here) is :unreachable { return decision is :no_route }
+  :go(plan) = decision else return false
+  inside = lookahead.explore(world, earlier, here, allowance).expanded_states()
+  1 <= plan.steps.size <= max_steps
+    and @are_best_moves(world, here, plan.steps)
+    and @heads_for_best_target(earlier, world, inside, here, max_steps, plan)
+}
+
+// What `decide_around` may answer.
+spec fn Learned.is_right_around(
+  self,
+  earlier: Learned<State>,
+  world: any World of State,
+  here: State,
+  occupied: Set<State>,
+  allowance: Limit,
+  max_steps: Int,
+  decision: DecisionAround<State>,
+) -> Bool {
+  if world.is_goal(here) { return decision is :at_goal }
+  if @estimate(world, here) is :unreachable { return decision is :no_route }
+  inside = lookahead.explore(world, earlier, here, allowance, occupied).expanded_states()
+  match decision {
+    :go(plan) => @is_plan_around(earlier, world, inside, here, occupied, max_steps, plan)
+    :wait => @has_to_wait(earlier, world, inside, here, occupied)
+    :at_goal | :no_route => false
+  }
+}
+
+spec fn Learned.is_plan_around(
+  self,
+  earlier: Learned<State>,
+  world: any World of State,
+  inside: [State],
+  here: State,
+  occupied: Set<State>,
+  max_steps: Int,
+  plan: Plan<State>,
+) -> Bool {
+  1 <= plan.steps.size <= max_steps
+    and are_free_moves(world, here, occupied, plan.steps)
+    and if occupied.has(plan.target) {
+      @walks_up_to_goal(earlier, world, inside, here, occupied, max_steps, plan)
+    } else {
+      earlier.takes_best_detour(world, inside, here, occupied, max_steps, plan)
+    }
+}
+
 // The steps begin a best way out, which is made of best moves and looks as long as `here` now does.
 pub spec fn Learned.heads_for_best_target(
   self,
@@ -246,6 +305,11 @@ pub spec fn reaches_goal<State: Key + Copy + Owned>(
   world.moves(start).has(first) and reaches_goal(world, first.to, route[1..])
 }
 
+// When a call that has expanded that many states may fail.
+spec fn Learned.is_too_far(self, world: any World of State, here: State, expanded: Int) -> Bool {
+  @looks_too_far(world, here) and @may_overflow(world, expanded + 1)
+}
+
 // Every route to a goal looks longer than an Int can hold.
 pub spec fn Learned.looks_too_far(self, world: any World of State, start: State) -> Bool {
   every way: Way<State> {
@@ -344,6 +408,14 @@ pub spec fn Learned.is_as_safe_as(
     or (@has_sound_pass(world) and every excess: Distance {
       if is_high_by_at_most(earlier, world, excess) { is_high_by_at_most(self, world, excess) }
     })
+}
+
+pub spec fn Learned.keeps_pass_sound(
+  self,
+  earlier: Learned<State>,
+  world: any World of State,
+) -> Bool {
+  not earlier.has_sound_pass(world) or @has_sound_pass(world)
 }
 
 // What a pass has seen so far makes no goal look farther than this world and this table do.

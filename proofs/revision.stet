@@ -39,7 +39,7 @@ proof fn visits_stay_true<State: Key + Copy + Owned>(
 ) {
   require after.keeps_numbers(before), after.is_no_lower_than(before, world)
   require after.pass.covered == before.pass.covered, after.pass.visits == before.pass.visits
-  claim if before.has_sound_pass(world) { after.has_sound_pass(world) }
+  claim after.keeps_pass_sound(before, world)
 }
 
 proof fn result_is_safe<State: Key + Copy + Owned>(

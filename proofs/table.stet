@@ -41,5 +41,7 @@ proof fn learning_corrects<State: Key + Copy + Owned>(
   require area.mirrors(world, before), learning.is_solution(area.nodes, area.links, corrected)
   require is_stored(before, after, area, corrected, area.nodes.size)
   require after.agrees_with(world, area, corrected)
+  require identical(after.pass, before.pass), after.keeps_numbers(before)
   claim after.is_correction_of(before, world)
+  claim after.keeps_pass_sound(before, world) by { visits_stay_true(world, before, after) }
 }

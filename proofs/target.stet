@@ -39,30 +39,30 @@ proof fn chosen_moves_are_best<State: Key + Copy + Owned>(
   prove after.is_best_move(world, start, moves[0])
 }
 
-proof fn plan_heads_for_best_target<State: Key + Copy + Owned>(
+proof fn best_plan_is_right<State: Key + Copy + Owned>(
   world: any World of State,
   before: Learned<State>,
   after: Learned<State>,
   area: Neighborhood<State>,
   corrected: [Corrected],
-  inside: [State],
-  path: [lookahead.Link],
-  max_steps: Int,
-  plan: Plan<State>,
+  max_steps: Limit,
 ) {
+  spec inside = area.expanded_states()
+
   require has_learned(world, before, after, area, corrected, inside), area.nodes.size > 0
-  require corrected[0].best is some(first) and plan.target == area.states.key_at(first.target)
-  require learning.is_best_path(area.links, corrected, path), plan.steps.size == path.size
-  require every n, link in path {
-    plan.steps[n].to == area.states.key_at(link.to) and plan.steps[n].cost == link.cost
+  require learning.are_in_range(area.links, corrected)
+
+  spec here = area.states.key_at(0)
+
+  claim if best_plan(area, area.links, corrected, max_steps) returns some(plan) {
+    1 <= plan.steps.size <= max_steps
+      and after.are_best_moves(world, here, plan.steps)
+      and after.heads_for_best_target(before, world, inside, here, max_steps, plan)
   }
 
-  require path.size <= max_steps,
-    path.size == max_steps or corrected[learning.node_before(path, path.size)].best is none
-  claim after.heads_for_best_target(before, world, inside, area.states.key_at(0), max_steps, plan)
-
+  if corrected[0].best is none { return }
   chosen_way_leads_out(world, before, area, corrected, inside, SpecSet(), 0)
   chosen_moves_are_best(world, before, after, area, corrected, inside, 0)
   no_way_looks_better(world, before, area, corrected, inside, SpecSet())
-  path_begins_chosen_way(area, corrected, path, plan.steps, path.size)
+  best_plan_follows_chosen_way(area, corrected, max_steps)
 }

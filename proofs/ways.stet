@@ -211,3 +211,36 @@ proof fn path_begins_chosen_way<State: Key + Copy + Owned>(
   if count == 0 { return }
   path_begins_chosen_way(area, corrected, path, steps, count - 1)
 }
+
+spec fn moves_along<State: Key + Copy + Owned>(
+  area: Neighborhood<State>,
+  path: [Link],
+) -> [Move<State>] {
+  require every link in path { link.to < area.states.size }
+  claim result.size == path.size
+  claim every n, link in path {
+    result[n].to == area.states.key_at(link.to) and result[n].cost == link.cost
+  }
+
+  last = path.last() else return []
+  moves_along(area, path[..path.size - 1])
+    + [Move<State> { to: area.states.key_at(last.to), cost: last.cost }]
+}
+
+proof fn best_plan_follows_chosen_way<State: Key + Copy + Owned>(
+  area: Neighborhood<State>,
+  corrected: [Corrected],
+  max_steps: Limit,
+) {
+  require area.nodes.size > 0, learning.is_solution(area.nodes, area.links, corrected)
+  require learning.are_in_range(area.links, corrected)
+
+  spec way = chosen_way(area, corrected, 0)
+
+  claim if best_plan(area, area.links, corrected, max_steps) returns some(plan) {
+    1 <= plan.steps.size == min(way.size, max_steps) and plan.steps.is_prefix_of(way)
+  }
+
+  path = learning.best_links(area.links, corrected, max_steps)
+  path_begins_chosen_way(area, corrected, path, moves_along(area, path), path.size)
+}
