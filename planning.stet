@@ -8,7 +8,8 @@ import ./movenow { Limit, Move, Plan }
 pub data Approach { path: List<Link>, goal: Size }
 
 // Follows the best way out by the links that `corrected` came from. It's none if no way fits.
-pub fn best_plan<State: Key + Copy + Owned>(
+// Without `inline`, `decide` would do about 1% more work at the smallest allowance.
+pub inline fn best_plan<State: Key + Copy + Owned>(
   area: Neighborhood<State>,
   links: [Link],
   corrected: [Corrected],

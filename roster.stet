@@ -27,8 +27,9 @@ pub fn Roster.number_of(self, raised: Map<State, Estimate>, state: State) -> Siz
   @states(raised).position(state)
 }
 
-// Lists a state that has just been raised. The others keep their numbers.
-pub fn Roster.add(edit self, state: State) {
+// Lists a state that has just been raised. The others keep their numbers. This is inline so that
+// its caller is proved to keep the table's `where`, which would otherwise be tested on every call.
+pub inline fn Roster.add(edit self, state: State) {
   if edit @carried is some(states) { states.set(state, :unreachable) }
 }
 
