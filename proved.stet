@@ -1,5 +1,7 @@
-// Generic code is proved for the types that it's given, so this gives it a world that can be any
-// finite graph.
+// The package's rules, as README.md gives them. Generic code is proved for the types that it's
+// given, so each function here makes a call in a world that can be any finite graph.
+//
+// The terms are defined in terms.stet, and at the end of this file.
 part proofs/routes, proofs/arrival
 
 import ./listed { Listed }
@@ -11,6 +13,71 @@ import ./movenow {
 
 pub type Route = List<Move<Int>>
 
+// The rules that `decide` and `decide_around` share. This calls the second if it's given a set.
+pub fn decide_either_way(
+  edit learned: Learned<Int>,
+  world: Listed,
+  here: Int,
+  occupied: Set<Int>?,
+  allowance: Limit,
+  max_steps: Limit,
+) -> DecisionAround<Int> {
+  claim terminates
+  claim never panics
+
+  // It keeps to its allowance. This counts in the world itself, so no expansion can go round it.
+  claim Listed.moves.calls.size <= allowance
+  claim if succeeds and result is :go(plan) { plan.expanded == moves_from.calls.size }
+
+  // A call that fails changes nothing.
+  claim if fails { identical(learned, old learned) }
+
+  // Huge numbers elsewhere never stop an agent that has a route whose own numbers fit.
+  claim if fails { (old learned).looks_too_far(world, here) }
+
+  // Even with no route, it only fails if sums over the states that it expanded could be too large.
+  claim if fails { (old learned).may_overflow(world, moves_from.calls.size + 1) }
+  claim if fails { (old learned).may_overflow(world, allowance + 1) }
+
+  claim if succeeds { (result is :at_goal) == world.is_goal(here) }
+  claim if succeeds and result is :go(plan) { 1 <= plan.steps.size <= max_steps }
+
+  // `:no_route` is certain.
+  claim if succeeds {
+    (result is :no_route) == (learned.estimate(world, here) is :unreachable)
+  }
+
+  claim if loses_no_route(old learned, world) and succeeds and result is :no_route {
+    every route: Route { not reaches_goal(world, here, route) }
+  }
+
+  // No estimate falls or gets further past the truth, whoever is standing in the world.
+  claim learned.is_no_lower_than(old learned, world)
+  claim learned.adds_no_excess(old learned, world)
+  claim if is_consistent(old learned, world) { is_consistent(learned, world) }
+
+  // It may be called in the middle of a pass.
+  claim learned.keeps_pass_sound(old learned, world)
+
+  decision = match occupied {
+    some(states) => learned.decide_around(world, here, states, allowance, max_steps)
+    none => widened(learned.decide(world, here, allowance, max_steps))
+  }
+
+  proof correcting_adds_no_excess(world, old learned, learned)
+  proof two_rules_are_limits_on_excess(old learned, world)
+  decision
+}
+
+fn widened(take decision: Decision<Int>) -> DecisionAround<Int> {
+  match take decision {
+    :go(plan) => :go(plan)
+    :at_goal => :at_goal
+    :no_route => :no_route
+  }
+}
+
+// The rules for the plans of `decide`.
 pub fn decide(
   edit learned: Learned<Int>,
   world: Listed,
@@ -18,70 +85,19 @@ pub fn decide(
   allowance: Limit,
   max_steps: Limit,
 ) -> Decision<Int> {
-  claim terminates
-  claim never panics
-  claim if fails { identical(learned, old learned) }
-
-  // Huge numbers elsewhere never stop an agent that has a route whose own numbers fit.
-  claim if fails { (old learned).looks_too_far(world, here) }
-
-  // Even with no route, a call only fails if its sums could be too large.
-  claim if fails { (old learned).may_overflow(world, allowance + 1) }
-
-  claim if succeeds { (result is :at_goal) == world.is_goal(here) }
-  claim if succeeds and result is :go(plan) {
-    1 <= plan.steps.size <= max_steps and learned.are_best_moves(world, here, plan.steps)
-  }
+  // Each step is legal, and no other move looks better.
+  claim if succeeds and result is :go(plan) { learned.are_best_moves(world, here, plan.steps) }
 
   // The steps lead toward the target, and that's the most promising frontier state.
   claim if succeeds and result is :go(plan) {
-    seen = explore(world, old learned, here, allowance)
-    learned.heads_for_best_target(old learned, world, seen.expanded_states(), here, max_steps, plan)
+    inside = explore(world, old learned, here, allowance).expanded_states()
+    learned.heads_for_best_target(old learned, world, inside, here, max_steps, plan)
   }
-
-  // No estimate falls.
-  claim every state: Int {
-    (old learned).estimate(world, state).is_at_most(learned.estimate(world, state))
-  }
-
-  claim if is_admissible(old learned, world) { is_admissible(learned, world) }
-  claim every excess: Distance {
-    if is_high_by_at_most(old learned, world, excess) { is_high_by_at_most(learned, world, excess) }
-  }
-
-  claim if is_consistent(old learned, world) { is_consistent(learned, world) }
-  claim if loses_no_route(old learned, world) { loses_no_route(learned, world) }
-  claim if loses_no_route(old learned, world) and succeeds and result is :no_route {
-    every route: Route { not reaches_goal(world, here, route) }
-  }
-
-  // It may be called in the middle of a pass.
-  claim if (old learned).has_sound_pass(world) { learned.has_sound_pass(world) }
-
-  decision = learned.decide(world, here, allowance, max_steps)
-  proof correcting_is_safe(world, old learned, learned)
-  decision
-}
-
-// The claims that are about which states a call expands. They're slow to prove beside the others.
-pub fn decide_watched(
-  edit learned: Learned<Int>,
-  world: Listed,
-  here: Int,
-  allowance: Limit,
-  max_steps: Limit,
-) -> Decision<Int> {
-  // This counts in the world itself, so no expansion can go round it.
-  claim Listed.moves.calls.size <= allowance
-  claim if succeeds and result is :go(plan) { plan.expanded == moves_from.calls.size }
-
-  // However large the allowance, only the states that were expanded count toward an overflow.
-  claim if fails { (old learned).may_overflow(world, moves_from.calls.size + 1) }
 
   learned.decide(world, here, allowance, max_steps)
 }
 
-// The rules for the table are about the whole world, whoever is standing in it.
+// The rules for going round others.
 pub fn decide_around(
   edit learned: Learned<Int>,
   world: Listed,
@@ -90,68 +106,28 @@ pub fn decide_around(
   allowance: Limit,
   max_steps: Limit,
 ) -> DecisionAround<Int> {
-  claim terminates
-  claim never panics
-  claim if fails { identical(learned, old learned) }
-  claim if fails { (old learned).looks_too_far(world, here) }
-  claim if fails { (old learned).may_overflow(world, allowance + 1) }
+  // No occupied state is expanded or entered, and each step is legal.
+  claim every moves_from<Int>(_, state) returned _ { state == here or not occupied.has(state) }
+  claim if succeeds and result is :go(plan) { are_free_moves(world, here, occupied, plan.steps) }
 
-  claim if succeeds { (result is :at_goal) == world.is_goal(here) }
-  claim if succeeds and result is :go(plan) {
-    1 <= plan.steps.size <= max_steps and are_free_moves(world, here, occupied, plan.steps)
-  }
-
-  // A free target is the most promising that it can get to without meeting anyone.
+  // A free target is the most promising that it can get to without meeting anyone, and it doesn't
+  // give up on a goal because someone's standing on it.
   claim if succeeds and result is :go(plan) and not occupied.has(plan.target) {
     inside = explore(world, old learned, here, allowance, occupied).expanded_states()
     (old learned).takes_best_detour(world, inside, here, occupied, max_steps, plan)
   }
 
-  // It never stands still if it has a free way onward that fits in an Int.
-  claim if succeeds and result is :wait {
-    inside = explore(world, old learned, here, allowance, occupied).expanded_states()
-    learned.has_to_wait(old learned, world, inside, here, occupied)
-  }
-
-  // It doesn't give up on a goal because someone's standing on it.
+  // An occupied target is a goal, which it walks up to by the best way.
   claim if succeeds and result is :go(plan) and occupied.has(plan.target) {
     inside = explore(world, old learned, here, allowance, occupied).expanded_states()
     learned.walks_up_to_goal(old learned, world, inside, here, occupied, max_steps, plan)
   }
 
-  claim learned.is_no_lower_than(old learned, world)
-  claim if is_admissible(old learned, world) { is_admissible(learned, world) }
-  claim every excess: Distance {
-    if is_high_by_at_most(old learned, world, excess) { is_high_by_at_most(learned, world, excess) }
+  // It never stands still if it has a way onward that fits in an Int.
+  claim if succeeds and result is :wait {
+    inside = explore(world, old learned, here, allowance, occupied).expanded_states()
+    learned.has_to_wait(old learned, world, inside, here, occupied)
   }
-
-  claim if is_consistent(old learned, world) { is_consistent(learned, world) }
-  claim if loses_no_route(old learned, world) { loses_no_route(learned, world) }
-  claim if loses_no_route(old learned, world) and succeeds and result is :no_route {
-    every route: Route { not reaches_goal(world, here, route) }
-  }
-
-  claim if (old learned).has_sound_pass(world) { learned.has_sound_pass(world) }
-
-  decision = learned.decide_around(world, here, occupied, allowance, max_steps)
-  proof correcting_is_safe(world, old learned, learned)
-  decision
-}
-
-pub fn decide_around_watched(
-  edit learned: Learned<Int>,
-  world: Listed,
-  here: Int,
-  occupied: Set<Int>,
-  allowance: Limit,
-  max_steps: Limit,
-) -> DecisionAround<Int> {
-  claim Listed.moves.calls.size <= allowance
-  claim if succeeds and result is :go(plan) { plan.expanded == moves_from.calls.size }
-  claim if fails { (old learned).may_overflow(world, moves_from.calls.size + 1) }
-
-  // No occupied state is expanded.
-  claim every moves_from<Int>(_, state) returned _ { state == here or not occupied.has(state) }
 
   learned.decide_around(world, here, occupied, allowance, max_steps)
 }
@@ -178,60 +154,26 @@ pub fn decide_both_ways(
     none
   }
 
-  match alone {
-    some(:go(plan)) => around == :go(plan)
-    some(:at_goal) => around == :at_goal
-    some(:no_route) => around == :no_route
-    none => around is none
-  }
+  around == alone.map(decision => widened(decision))
 }
 
 pub fn revise(edit learned: Learned<Int>, world: Listed, allowance: Limit) -> Revision {
-  spec is_sound = (old learned).has_sound_pass(world)
-
   claim terminates
   claim never panics
-
-  // No estimate falls.
-  claim every state: Int {
-    (old learned).estimate(world, state).is_at_most(learned.estimate(world, state))
-  }
-
-  claim if is_sound { learned.has_sound_pass(world) }
-  claim if is_sound and is_admissible(old learned, world) { is_admissible(learned, world) }
-  claim if is_sound and loses_no_route(old learned, world) { loses_no_route(learned, world) }
-  claim every excess: Distance {
-    if is_sound and is_high_by_at_most(old learned, world, excess) {
-      is_high_by_at_most(learned, world, excess)
-    }
-  }
-
-  // Those two rules are this one with no excess, and with the most.
-  prove is_admissible(learned, world) == is_high_by_at_most(learned, world, 0)
-  prove loses_no_route(learned, world) == is_high_by_at_most(learned, world, Int.max_value())
-  learned.revise(world, allowance)
-}
-
-pub fn revise_watched(edit learned: Learned<Int>, world: Listed, allowance: Limit) -> Revision {
   claim Listed.moves.calls.size <= allowance and result.expanded == moves_from.calls.size
+  claim learned.is_no_lower_than(old learned, world)
+  claim learned.keeps_pass_sound(old learned, world)
+  claim if (old learned).has_sound_pass(world) { learned.adds_no_excess(old learned, world) }
 
   learned.revise(world, allowance)
 }
 
-// Whatever the table and the new world are, the result meets the conditions that a new table does.
+// Whatever the old table and the new world are, the result is as safe as a new table.
 pub fn carry_over(learned: Learned<Int>, _world: Listed) -> Learned<Int> {
   claim terminates
   claim never panics
   claim Listed.moves never called
-  claim result.raised.is_empty()
-    and result.has_sound_pass(_world)
-    and loses_no_route(result, _world)
-  claim if guesses_low(_world) { is_admissible(result, _world) }
-  claim every highest: Distance {
-    if every state: Int { _world.estimate(state) <= highest } {
-      is_high_by_at_most(result, _world, highest)
-    }
-  }
+  claim is_fresh(result, _world)
 
   // No state is lost.
   claim every state: Int { result.holds(state) == learned.holds(state) }
@@ -239,22 +181,44 @@ pub fn carry_over(learned: Learned<Int>, _world: Listed) -> Learned<Int> {
   learned.carry_over()
 }
 
-// A new table meets the conditions above, and each call keeps them, so they hold after any calls.
 pub fn new_table(_world: Listed) -> Learned<Int> {
-  claim loses_no_route(result, _world) and result.has_sound_pass(_world)
-  claim if guesses_low(_world) { is_admissible(result, _world) }
-  claim every highest: Distance {
-    if every state: Int { _world.estimate(state) <= highest } {
-      is_high_by_at_most(result, _world, highest)
-    }
-  }
-
-  // Estimates start from the user's own.
-  claim every state: Int {
-    _world.is_goal(state) or result.estimate(_world, state) == :about(_world.estimate(state))
-  }
+  claim is_fresh(result, _world)
 
   Learned.new()
+}
+
+// The next three rules cover any mix of calls. A fresh table's excess is that of the user's
+// estimates, and neither a call nor a harder move adds to it.
+pub proof fn fresh_table_is_safe(learned: Learned<Int>, world: Listed) {
+  require is_fresh(learned, world)
+  claim every state: Int {
+    world.is_goal(state) or learned.estimate(world, state) == :about(world.estimate(state))
+  }
+
+  claim loses_no_route(learned, world)
+  claim if guesses_low(world) { is_admissible(learned, world) }
+  claim every highest: Distance {
+    if every state: Int { world.estimate(state) <= highest } {
+      is_high_by_at_most(learned, world, highest)
+    }
+  }
+}
+
+// Moves may vanish or get dearer between calls.
+pub proof fn table_outlasts_harder_moves(learned: Learned<Int>, earlier: Listed, later: Listed) {
+  require is_no_easier(later, earlier)
+  claim if learned.has_sound_pass(earlier) { learned.has_sound_pass(later) }
+  claim every excess: Distance {
+    if is_high_by_at_most(learned, earlier, excess) { is_high_by_at_most(learned, later, excess) }
+  } by {
+    excess_outlasts_harder_moves(learned, earlier, later, excess)
+  }
+}
+
+// So a table that was never too high stays so, and no table loses a route.
+pub proof fn two_rules_are_limits_on_excess(learned: Learned<Int>, world: Listed) {
+  claim is_admissible(learned, world) == is_high_by_at_most(learned, world, 0)
+  claim loses_no_route(learned, world) == is_high_by_at_most(learned, world, Int.max_value())
 }
 
 // The agent works its way out of dead ends, whether or not it's `revising` on each tick. Returns
@@ -305,40 +269,6 @@ pub fn travel(
   here
 }
 
-pub data Region { states: List<Int>, farthest: Distance, excess: Distance }
-
-// The agent can't leave these states before it arrives, and each is within `farthest` of a goal. No
-// estimate is more than `excess` too high.
-pub spec fn Region.is_safe(self, learned: Learned<Int>, world: Listed) -> Bool {
-  is_high_by_at_most(learned, world, @excess)
-    and is_closed(world, @states)
-    and every state in @states {
-      any route: Route {
-        reaches_goal(world, state, route) and cost_of(route) <= @farthest
-      }
-    }
-}
-
-pub spec fn is_closed(world: Listed, states: [Int]) -> Bool {
-  every state in states {
-    world.is_goal(state) or every move in world.moves(state) { states.has(move.to) }
-  }
-}
-
-// A table stays low enough, and loses no route, if moves vanish or get dearer between calls.
-pub proof fn table_outlasts_harder_moves(learned: Learned<Int>, earlier: Listed, later: Listed) {
-  require is_no_easier(later, earlier)
-  claim if is_admissible(learned, earlier) { is_admissible(learned, later) }
-  claim if loses_no_route(learned, earlier) { loses_no_route(learned, later) }
-  claim if learned.has_sound_pass(earlier) { learned.has_sound_pass(later) }
-
-  prove every start: Int {
-    every route: Route { allows_later_route(learned, earlier, later, start, route) }
-  } by {
-    along_later_route(learned, earlier, later, start, route)
-  }
-}
-
 // With consistent estimates, "most promising" has its usual meaning: the least cost plus estimate.
 pub proof fn outlook_is_cost_plus_estimate(
   learned: Learned<Int>,
@@ -357,6 +287,10 @@ pub proof fn outlook_is_cost_plus_estimate(
   if route.first() is some(first) {
     outlook_is_cost_plus_estimate(learned, world, inside, first.to, route[1..])
   }
+}
+
+pub spec fn is_fresh(learned: Learned<Int>, world: Listed) -> Bool {
+  learned.raised.is_empty() and learned.has_sound_pass(world)
 }
 
 // No move lowers an estimate by more than it costs.
@@ -405,5 +339,25 @@ pub spec fn loses_no_route(learned: Learned<Int>, world: Listed) -> Bool {
     every route: Route {
       if reaches_goal(world, start, route) { learned.estimate(world, start) is :about(_) }
     }
+  }
+}
+
+pub data Region { states: List<Int>, farthest: Distance, excess: Distance }
+
+// The agent can't leave these states before it arrives, and each is within `farthest` of a goal. No
+// estimate is more than `excess` too high.
+pub spec fn Region.is_safe(self, learned: Learned<Int>, world: Listed) -> Bool {
+  is_high_by_at_most(learned, world, @excess)
+    and is_closed(world, @states)
+    and every state in @states {
+      any route: Route {
+        reaches_goal(world, state, route) and cost_of(route) <= @farthest
+      }
+    }
+}
+
+pub spec fn is_closed(world: Listed, states: [Int]) -> Bool {
+  every state in states {
+    world.is_goal(state) or every move in world.moves(state) { states.has(move.to) }
   }
 }

@@ -387,6 +387,7 @@ pub spec fn Learned.corrects(
 // The state is raised or set aside, so the next pass to begin covers it.
 pub spec fn Learned.holds(self, state: State) -> Bool { @roster.holds(@raised, state) }
 
+// No estimate has fallen.
 pub spec fn Learned.is_no_lower_than(
   self,
   earlier: Learned<State>,
@@ -397,17 +398,24 @@ pub spec fn Learned.is_no_lower_than(
   }
 }
 
-// If the earlier table's pass was sound, so is this one's, and no estimate has gone further past
-// the truth than the earlier table's worst.
+// A table's excess is the most that any estimate is above the true distance.
+pub spec fn Learned.adds_no_excess(
+  self,
+  earlier: Learned<State>,
+  world: any World of State,
+) -> Bool {
+  every excess: Distance {
+    if is_high_by_at_most(earlier, world, excess) { is_high_by_at_most(self, world, excess) }
+  }
+}
+
+// A slice of a pass is only safe if what the pass has seen so far is sound.
 pub spec fn Learned.is_as_safe_as(
   self,
   earlier: Learned<State>,
   world: any World of State,
 ) -> Bool {
-  not earlier.has_sound_pass(world)
-    or (@has_sound_pass(world) and every excess: Distance {
-      if is_high_by_at_most(earlier, world, excess) { is_high_by_at_most(self, world, excess) }
-    })
+  not earlier.has_sound_pass(world) or (@has_sound_pass(world) and @adds_no_excess(earlier, world))
 }
 
 pub spec fn Learned.keeps_pass_sound(
@@ -423,6 +431,7 @@ pub spec fn Learned.has_sound_pass(self, world: any World of State) -> Bool {
   every n, visit in @pass.visits { @is_true_visit(world, n, visit) }
 }
 
+// Wherever there's a route to a goal, the estimate is at most its cost plus `excess`.
 pub spec fn is_high_by_at_most<State: Key + Copy + Owned>(
   learned: Learned<State>,
   world: any World of State,

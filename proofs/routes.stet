@@ -1,19 +1,15 @@
 // The lemmas behind proved.stet's claims about routes to a goal.
 part of proved
 
-proof fn correcting_is_safe(world: Listed, before: Learned<Int>, after: Learned<Int>) {
+proof fn correcting_adds_no_excess(world: Listed, before: Learned<Int>, after: Learned<Int>) {
   require after.is_correction_of(before, world)
-  claim if is_admissible(before, world) { is_admissible(after, world) }
-  claim if loses_no_route(before, world) { loses_no_route(after, world) }
-  claim every excess: Distance {
+  claim after.adds_no_excess(before, world)
+
+  prove every excess: Distance {
     if is_high_by_at_most(before, world, excess) { is_high_by_at_most(after, world, excess) }
   } by {
-    // The two claims above are this one with no excess, and with the most.
     excess_is_kept(world, before, after, excess)
   }
-
-  excess_is_kept(world, before, after, 0)
-  excess_is_kept(world, before, after, Int.max_value())
 }
 
 proof fn excess_is_kept(
@@ -56,31 +52,24 @@ proof fn excess_along_route(
   }
 }
 
-spec fn allows_later_route(
+proof fn excess_outlasts_harder_moves(
   learned: Learned<Int>,
   earlier: Listed,
   later: Listed,
-  start: Int,
-  route: [Move<Int>],
-) -> Bool {
-  not reaches_goal(later, start, route)
-    or not loses_no_route(learned, earlier)
-    or (learned.estimate(later, start) is :about(distance)
-      and (distance <= cost_of(route) or not is_admissible(learned, earlier)))
-}
-
-proof fn along_later_route(
-  learned: Learned<Int>,
-  earlier: Listed,
-  later: Listed,
-  start: Int,
-  route: Route,
+  excess: Distance,
 ) {
-  require is_no_easier(later, earlier), route.size <= 1 << 48
-  claim allows_later_route(learned, earlier, later, start, route)
+  require is_no_easier(later, earlier), is_high_by_at_most(learned, earlier, excess)
+  claim is_high_by_at_most(learned, later, excess)
 
-  if not reaches_goal(later, start, route) { return }
-  was_open_before(earlier, later, start, route)
+  prove every start: Int {
+    every route: Route {
+      if reaches_goal(later, start, route) {
+        learned.estimate(later, start) is :about(distance) and distance <= cost_of(route) + excess
+      }
+    }
+  } by {
+    was_open_before(earlier, later, start, route)
+  }
 }
 
 // The same stops, by the earlier world's moves.
