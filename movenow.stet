@@ -46,14 +46,23 @@ pub fn Estimate.distance(self) -> Distance? {
 // `no_route` is certain, but it's only given once a call can see that there's no way out.
 pub type Decision<State> = go(Plan<State>) | at_goal | no_route
 
-// What `decide_around` answers. `wait` means that the only way onward is through an occupied state.
-// It isn't a case of Decision, since every match on what `decide` answers would need an arm for it.
+// What `decide_around` answers. `wait` means that there's a way onward, but no step to take now.
+// Every way may be through an occupied state, or the free ones may be too long for an Int, or the
+// character may be beside a taken goal with no move to make room by.
+//
+// `wait` isn't a case of Decision, since every match on what `decide` answers would need it.
 pub type DecisionAround<State> = go(Plan<State>) | wait | at_goal | no_route
 
 pub data Plan<State> {
-  steps: List<Move<State>>,  // The moves to make now, in order. There's at least one.
-  target: State,             // The frontier state or the goal that they lead toward.
-  expanded: Size,            // How much of the allowance was used.
+  // The moves to make now, in order. There's at least one.
+  steps: List<Move<State>>,
+
+  // The frontier state or the goal that the agent is heading for. The steps lead toward it, except
+  // that a step which makes room beside a taken goal may lead away.
+  target: State,
+
+  // How much of the allowance was used.
+  expanded: Size,
 }
 
 // What one call of `revise` did.

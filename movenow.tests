@@ -167,13 +167,16 @@ test "a table is still good after a road gets dearer" {
   expect learned.estimate(too_dear, 0) == :about(6)
 }
 
-test "a table doesn't notice a road that opens, so that needs a new one" {
+test "a table doesn't notice a road that opens, until it's carried over or replaced" {
   var learned = Learned<Int>.new(), fresh = Learned<Int>.new()
   expect learned.decide(one_way([], goals: [1]), 0, 9) == :no_route
 
   opened = one_way([(0, 1, 1)], goals: [1])
   expect learned.decide(opened, 0, 9) == :no_route
   expect stops(fresh.decide(opened, 0, 9)) == [1]
+
+  var carried = learned.carry_over()
+  expect stops(carried.decide(opened, 0, 9)) == [1]
 }
 
 type House {}

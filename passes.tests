@@ -9,7 +9,7 @@ import ./watched { Notebook, Watch, Watched, estimates }
 // No sample has more states. A smaller one has no moves from the others, which a table may hold.
 const size = 15
 
-// A table, beside what the ticket says that it should have set aside.
+// A table, beside the states that it should have set aside.
 type Agent { drawn: Sample, learned: Learned<Int>, aside: Set<Int> = Set(), pass: Begun? = none }
 
 // A pass that's under way, and what has happened since it began.

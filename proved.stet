@@ -8,7 +8,7 @@ import ./listed { Listed }
 import ./lookahead { explore, moves_from }
 import ./movenow {
   Decision, DecisionAround, Distance, Learned, Limit, Move, Revision, are_free_moves, cost_of,
-  end_of, is_high_by_at_most, is_way_out, reaches_goal,
+  end_of, fits_in_list, is_high_by_at_most, is_way_out, reaches_goal,
 }
 
 pub type Route = List<Move<Int>>

@@ -446,6 +446,12 @@ pub spec fn is_high_by_at_most<State: Key + Copy + Owned>(
   }
 }
 
+// `is_high_by_at_most` only covers routes that are Lists, which hold at most 2^48 items. A lemma's
+// slice could be longer, so one that applies it to the rest of a route has to require this.
+pub spec fn fits_in_list<State: Key + Copy + Owned>(route: [Move<State>]) -> Bool {
+  route.size <= 1 << 48
+}
+
 pub spec fn cost_of<State: Key + Copy + Owned>(route: [Move<State>]) -> Int {
   route.sum(move => move.cost)
 }

@@ -129,7 +129,7 @@ proof fn outlook_is_limited(
   start: Int,
   route: [Move<Int>],
 ) {
-  require route.size <= 1 << 48
+  require fits_in_list(route)
   claim if is_high_by_at_most(learned, world, excess) and reaches_goal(world, start, route) {
     learned.outlook(world, start, route) is some(outlook) and outlook <= cost_of(route) + excess
   }

@@ -77,7 +77,7 @@ proof fn result_along_route<State: Key + Copy + Owned>(
   number: Size,
   route: [Move<State>],
 ) {
-  require learned.pass.is_solved(), number < learned.pass.covered, route.size <= 1 << 48
+  require learned.pass.is_solved(), number < learned.pass.covered, fits_in_list(route)
   claim allows_route(world, learned, excess, number, route)
 
   first = route.first() else return
