@@ -1,5 +1,5 @@
 import ./listed { Listed }
-import ./worlds { corridor, one_way }
+import ./tests/helpers/worlds { corridor, one_way }
 
 fn expanded_from_0(world: Listed, allowance: Limit) -> List<Int> {
   area = explore(world, Learned<Int>.new(), 0, allowance)

@@ -1,7 +1,7 @@
 // Lets the other tests see which states a call expands, and what it does to their estimates.
-import ./listed { Listed }
+import /listed { Listed }
 import ./model { endless }
-import ./movenow { Distance, Learned, Move, World }
+import /movenow { Distance, Learned, Move, World }
 
 pub port Watch {
   expanded(state: Int)

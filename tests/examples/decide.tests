@@ -1,12 +1,14 @@
+// Examples of single calls of `decide`.
 import bytes
 import json
-import ./worlds { corridor, one_way, two_way }
+import /movenow { Cost, Decision, Distance, Learned, Move, Overflow, Plan, World }
+import ../helpers/worlds { corridor, one_way, two_way }
 
 test "an estimate is the world's guess until something is learned" {
   world = one_way([], goals: [], guesses: [4, 5, 6])
   expect Learned<Int>.new().estimate(world, 1) == :about(5)
 
-  learned = Learned<Int> { raised: Map.of_pairs([(1, :about(9)), (2, :unreachable)]) }
+  learned = json.decode<Learned<Int>>(`[[1,9],[2,null]]`)
   expect learned.estimate(world, 0) == :about(4)
   expect learned.estimate(world, 1) == :about(9)
   expect learned.estimate(world, 2) == :unreachable

@@ -1,8 +1,8 @@
 // Follows agents on whole trips, in random worlds where a goal can always still be reached.
 import random
-import ./listed { Listed }
-import ./movenow { Distance, Learned, Limit, Move, World }
-import ./samples { Guesses, sample }
+import /listed { Listed }
+import /movenow { Distance, Learned, Limit, Move, World }
+import ../helpers/samples { Guesses, sample }
 
 // Returns what the trip cost.
 fn trip(edit learned: Learned<Int>, world: Listed, allowance: Limit, max_steps: Limit) -> Int {

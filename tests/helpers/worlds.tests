@@ -1,6 +1,6 @@
 // Builds small worlds for the other tests.
-import ./listed { Listed }
-import ./movenow { Cost, Distance, Move }
+import /listed { Listed }
+import /movenow { Cost, Distance, Move }
 
 // Each road is (from, to, cost), and state i has the estimate guesses[i].
 pub fn one_way(roads: [(Int, Int, Cost)], goals: [Int], guesses: [Distance] = []) -> Listed {

@@ -1,10 +1,10 @@
 // Checks calls of `decide_around` in random crowds, against `decide` and against the slow model.
 import random
-import ./listed { Listed }
-import ./model { endless }
-import ./movenow { Decision, DecisionAround, Learned, Limit }
-import ./samples { Guesses, crowd, sample }
-import ./watched { Notebook, Watch, Watched, estimates }
+import /listed { Listed }
+import ../helpers/model { endless }
+import /movenow { Decision, DecisionAround, Learned, Limit }
+import ../helpers/samples { Guesses, crowd, sample }
+import ../helpers/watched { Notebook, Watch, Watched, estimates }
 
 // All that a call is given.
 type Call {

@@ -1,7 +1,7 @@
 // Random small worlds, and their true distances. Nothing here calls the package's code.
 import random
-import ./movenow { Cost, Distance }
-import ./listed { Listed }
+import /movenow { Cost, Distance }
+import /listed { Listed }
 import ./worlds { one_way }
 
 // Consistent guesses never drop by more than a move costs. Low ones are only never too high.

@@ -1,9 +1,9 @@
 // Follows several characters that take turns to move, and share one set of occupied states.
 import random
-import ./listed { Listed }
-import ./movenow { Cost, Distance, Learned, Limit }
-import ./samples { Guesses, crowd, sample }
-import ./worlds { corridor, two_way }
+import /listed { Listed }
+import /movenow { Cost, Distance, Learned, Limit }
+import ../helpers/samples { Guesses, crowd, sample }
+import ../helpers/worlds { corridor, two_way }
 
 // Returns where the character stands after its turn. One that has arrived leaves the map.
 fn take_turn(

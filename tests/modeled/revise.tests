@@ -1,10 +1,10 @@
 // Checks passes against a slow model, as an agent mixes its calls and its world changes.
 import json
 import random
-import ./model { endless }
-import ./movenow { Learned, Limit }
-import ./samples { Guesses, Sample, crowd, sample }
-import ./watched { Notebook, Watch, Watched, estimates }
+import ../helpers/model { endless }
+import /movenow { Learned, Limit }
+import ../helpers/samples { Guesses, Sample, crowd, sample }
+import ../helpers/watched { Notebook, Watch, Watched, estimates }
 
 // No sample has more states. A smaller one has no moves from the others, which a table may hold.
 const size = 15

@@ -1,10 +1,10 @@
 // Checks single calls against a slow model. The world itself reports which states were expanded.
 import random
-import ./movenow { Decision, Learned, Move }
-import ./listed { Listed }
-import ./model { endless, least_onward }
-import ./samples { Guesses, sample }
-import ./watched { Notebook, Watch, Watched, estimates }
+import /movenow { Decision, Learned, Move }
+import /listed { Listed }
+import ../helpers/model { endless, least_onward }
+import ../helpers/samples { Guesses, sample }
+import ../helpers/watched { Notebook, Watch, Watched, estimates }
 
 // One call, with every state's estimate before and after it.
 type Call {

@@ -1,10 +1,10 @@
 // Checks calls whose sums come near the largest Int, or pass it. The package gets a small world
 // with its numbers multiplied up, and the model gets the small world, where every sum is exact.
 import random
-import ./listed { Listed }
-import ./model { endless }
-import ./movenow { Cost, Distance, Learned, Move, Plan, World }
-import ./samples { Guesses, crowd, sample }
+import /listed { Listed }
+import ../helpers/model { endless }
+import /movenow { Cost, Distance, Learned, Move, Plan, World }
+import ../helpers/samples { Guesses, crowd, sample }
 
 // `most` in the small world is the largest Int in this one, and a higher guess is cut down to it.
 type Magnified { world: Listed, most: Int } where most > 0 and Int.max_value() % most == 0

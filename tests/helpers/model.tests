@@ -1,7 +1,7 @@
 // A slow, plain model of calls and passes, from NOTES.md. Nothing here calls the package's code.
 // States are numbered from 0, and a list of estimates has one for each state.
-import ./listed { Listed }
-import ./movenow { Move, Plan }
+import /listed { Listed }
+import /movenow { Move, Plan }
 
 // Stands for "unreachable". It's far beyond any distance in a sample.
 pub const endless = 1_000_000

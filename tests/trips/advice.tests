@@ -1,6 +1,6 @@
 // Follows README.md's advice, each time on a grid where it goes badly without.
-import ./movenow { DecisionAround, Distance, Learned, Limit, Move, Overflow, World }
-import ./worlds { two_way }
+import /movenow { DecisionAround, Distance, Learned, Limit, Move, Overflow, World }
+import ../helpers/worlds { two_way }
 
 type Cell = (Int, Int)
 type Floor { width: Int, height: Int, walls: Set<Cell>, goal: Cell }

@@ -1,7 +1,7 @@
 // Follows agents that revise and decide on every tick, until their trips end.
 import random
-import ./movenow { Distance, Learned, Limit, Move, World }
-import ./samples { Guesses, sample }
+import /movenow { Distance, Learned, Limit, Move, World }
+import ../helpers/samples { Guesses, sample }
 
 type Tick<State> = moved(State) | arrived | cut_off
 

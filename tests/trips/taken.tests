@@ -1,5 +1,5 @@
 // Characters whose goal someone else is standing on, in README.md's corridor.
-import ./movenow { DecisionAround, Distance, Learned, Limit, Move, Plan, World }
+import /movenow { DecisionAround, Distance, Learned, Limit, Move, Plan, World }
 
 // An x and a lane.
 type Cell = (Int, Int)

@@ -1,9 +1,9 @@
 // Examples of passes, in small worlds. A table is written as it's saved.
 import json
-import ./listed { Listed }
-import ./movenow { Cost, Distance, Learned, Limit, Overflow, Revision }
-import ./watched { Notebook, Watch, Watched }
-import ./worlds { corridor, one_way, two_way }
+import /listed { Listed }
+import /movenow { Cost, Distance, Learned, Limit, Overflow, Revision }
+import ../helpers/watched { Notebook, Watch, Watched }
+import ../helpers/worlds { corridor, one_way, two_way }
 
 fn load(text: Str) -> Learned<Int> { json.decode<Learned<Int>>(text) }
 
