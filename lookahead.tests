@@ -1,5 +1,5 @@
 import ./listed { Listed }
-import ./tests/helpers/worlds { corridor, one_way }
+import ./tests/helpers/worlds { one_way, row }
 
 fn expanded_from_0(world: Listed, allowance: Limit) -> List<Int> {
   area = explore(world, Learned<Int>.new(), 0, allowance)
@@ -13,11 +13,11 @@ fn expanded_from_0(world: Listed, allowance: Limit) -> List<Int> {
 }
 
 test "it stops when the allowance is spent" {
-  expect expanded_from_0(corridor(9), 1) == [0]
-  expect expanded_from_0(corridor(9), 3) == [0, 1, 2]
+  expect expanded_from_0(row(9), 1) == [0]
+  expect expanded_from_0(row(9), 3) == [0, 1, 2]
 }
 
-test "it stops when a goal comes first" { expect expanded_from_0(corridor(2), 99) == [0, 1] }
+test "it stops when a goal comes first" { expect expanded_from_0(row(2), 99) == [0, 1] }
 
 test "it goes on past a goal that it has only found a dear way to" {
   world = one_way([(0, 3, 9), (0, 1, 1), (1, 2, 1), (2, 3, 1)], goals: [3])

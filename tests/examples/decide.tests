@@ -1,40 +1,20 @@
 // Examples of single calls of `decide`.
-import bytes
-import json
-import /movenow { Cost, Decision, Distance, Learned, Move, Overflow, Plan, World }
-import ../helpers/worlds { corridor, one_way, two_way }
-
-test "an estimate is the world's guess until something is learned" {
-  world = one_way([], goals: [], guesses: [4, 5, 6])
-  expect Learned<Int>.new().estimate(world, 1) == :about(5)
-
-  learned = json.decode<Learned<Int>>(`[[1,9],[2,null]]`)
-  expect learned.estimate(world, 0) == :about(4)
-  expect learned.estimate(world, 1) == :about(9)
-  expect learned.estimate(world, 2) == :unreachable
-}
-
-test "a goal is no distance away, whatever the world guesses" {
-  expect Learned<Int>.new().estimate(one_way([], goals: [0], guesses: [7]), 0) == :about(0)
-}
-
-fn stops(decision: Decision<Int>) -> List<Int> {
-  :go(plan) = decision else panic("there should be a plan")
-  plan.steps.map(step => step.to)
-}
+import /movenow { Cost, Distance, Learned, Move, Overflow, Plan }
+import ../helpers/tables { stops }
+import ../helpers/worlds { one_way, row, two_way }
 
 test "a call looks ahead, learns and commits to a few steps" {
   var learned = Learned<Int>.new()
   steps: List<Move<Int>> = [Move { to: 1, cost: 1 }, Move { to: 2, cost: 1 }]
-  expect learned.decide(corridor(9), 0, 3, 2) == :go(Plan { steps, target: 3, expanded: 3 })
+  expect learned.decide(row(9), 0, 3, 2) == :go(Plan { steps, target: 3, expanded: 3 })
   expect learned.raised == Map.of_pairs([(0, :about(3)), (1, :about(2)), (2, :about(1))])
 }
 
 test "the steps stop at the frontier, or at a goal" {
   var learned = Learned<Int>.new()
-  expect stops(learned.decide(corridor(4), 0, 2, 99)) == [1, 2]
-  expect stops(learned.decide(corridor(4), 2, Int.max_value(), Int.max_value())) == [3, 4]
-  expect learned.decide(corridor(4), 4, 1) == :at_goal
+  expect stops(learned.decide(row(4), 0, 2, 99)) == [1, 2]
+  expect stops(learned.decide(row(4), 2, Int.max_value(), Int.max_value())) == [3, 4]
+  expect learned.decide(row(4), 4, 1) == :at_goal
 }
 
 test "estimates that were right take no room" {
@@ -49,15 +29,6 @@ test "the agent backs out of a dead end, and stays out of it next time" {
   for (here, next) in [(0, 1), (1, 0), (0, 2), (2, 3), (0, 2)] {
     expect stops(learned.decide(world, here, 1)) == [next]
   }
-}
-
-test "a copy of a table is unchanged by what the original learns" {
-  var learned = Learned<Int>.new()
-  _ = learned.decide(corridor(9), 0, 1)
-  earlier = learned
-  _ = learned.decide(corridor(9), 0, 5)
-  expect earlier.estimate(corridor(9), 0) == :about(1)
-  expect learned.estimate(corridor(9), 0) == :about(5)
 }
 
 test "of two moves to one state it takes the cheaper, and it never stands still" {
@@ -127,84 +98,12 @@ test "a huge cost or estimate doesn't stop an agent that has a cheap way to go" 
   expect stops(learned.decide(world, 0, each(1, 9))) == [1]
 }
 
-test "a table can be saved, and carries on where it left off" {
-  world = one_way([(0, 1, 1), (0, 2, 2), (2, 3, 4)], goals: [3])
+test "a pit turns `:no_route` into a failure, unless the moves into it are left out" {
+  // Cell 0 is a pit, and 3 is a wall.
+  var world = two_way([(0, 1, 1), (1, 2, 1)], goals: [4], guesses: [Int.max_value(), 3, 2])
   var learned = Learned<Int>.new()
-  _ = learned.decide(world, 0, 2)
-  expect bytes.try_decode<Learned<Int>>(bytes.encode(learned)) == learned
+  expect learned.decide(world, 2, 8) fails Overflow {}
 
-  text = json.encode(learned)
-  expect text == `[[0,2],[1,null]]`
-  var loaded = json.decode<Learned<Int>>(text)
-  expect loaded.decide(world, 0, 2) == learned.decide(world, 0, 2)
-  expect loaded == learned
-}
-
-test "a saved table with a negative distance or a repeated state is refused" {
-  text = each(`[[0,-1]]`, `[[0,2],[0,1]]`)
-  expect json.try_decode<Learned<Int>>(text) is none
-}
-
-test "a table is still good after a road closes" {
-  detour: List<(Int, Int, Cost)> = [(0, 1, 1), (0, 2, 3), (2, 3, 3)]
-  var learned = Learned<Int>.new()
-  expect stops(learned.decide(two_way(detour + [(1, 3, 1)], goals: [3]), 0, 9)) == [1]
-
-  closed = two_way(detour, goals: [3])
-  expect stops(learned.decide(closed, 1, 9, 9)) == [0, 2, 3]
-  expect learned.estimate(closed, 1) == :about(7)
-}
-
-test "a table is still good after a road gets dearer" {
-  others: List<(Int, Int, Cost)> = [(0, 1, 1), (0, 2, 3), (2, 3, 3)]
-  var learned = Learned<Int>.new()
-  expect stops(learned.decide(two_way(others + [(1, 3, 1)], goals: [3]), 0, 9, 9)) == [1, 3]
-
-  dearer = two_way(others + [(1, 3, 4)], goals: [3])
-  expect stops(learned.decide(dearer, 0, 9, 9)) == [1, 3]
-  expect learned.estimate(dearer, 0) == :about(5)
-
-  too_dear = two_way(others + [(1, 3, 6)], goals: [3])
-  expect stops(learned.decide(too_dear, 0, 9, 9)) == [2, 3]
-  expect learned.estimate(too_dear, 0) == :about(6)
-}
-
-test "a table doesn't notice a road that opens, until it's carried over or replaced" {
-  var learned = Learned<Int>.new(), fresh = Learned<Int>.new()
-  expect learned.decide(one_way([], goals: [1]), 0, 9) == :no_route
-
-  opened = one_way([(0, 1, 1)], goals: [1])
-  expect learned.decide(opened, 0, 9) == :no_route
-  expect stops(fresh.decide(opened, 0, 9)) == [1]
-
-  var carried = learned.carry_over()
-  expect stops(carried.decide(opened, 0, 9)) == [1]
-}
-
-type House {}
-
-House is World {
-  State = Text
-
-  fn moves(self, room: Text) -> List<Move<Text>> {
-    if room == "hall" {
-      [Move { to: "cellar", cost: 1 }, Move { to: "door", cost: 2 }]
-    } else {
-      []
-    }
-  }
-
-  fn is_goal(self, room: Text) -> Bool { room == "door" }
-  fn estimate(self, _room: Text) -> Distance { 0 }
-}
-
-test "a table of texts is saved with its states' names, and gives their distances" {
-  var learned = Learned<Text>.new()
-  _ = learned.decide(House {}, "hall", 8, 8)
-  expect json.encode(learned) == `[["hall",2],["cellar",null]]`
-  expect json.decode<Learned<Text>>(json.encode(learned)) == learned
-
-  expect learned.estimate(House {}, "hall").distance() == 2
-  expect learned.estimate(House {}, "cellar").distance() is none
-  expect learned.estimate(House {}, "door").distance() == 0
+  world.exits[1] = [Move { to: 2, cost: 1 }]
+  expect learned.decide(world, 2, 8) == :no_route
 }

@@ -2,7 +2,7 @@
 import /listed { Listed }
 import /movenow { Cost, DecisionAround, Distance, Learned, Limit, Move, Overflow, Plan }
 import ../helpers/watched { Notebook, Watch, Watched }
-import ../helpers/worlds { corridor, one_way, two_way }
+import ../helpers/worlds { one_way, row, two_way }
 
 // Every move costs 1 and goes both ways, and is listed in rising order of where it ends.
 fn paths(pairs: [(Int, Int)], goals: [Int], guesses: [Distance] = []) -> Listed {

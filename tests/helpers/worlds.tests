@@ -15,6 +15,6 @@ pub fn two_way(roads: [(Int, Int, Cost)], goals: [Int], guesses: [Distance] = []
 }
 
 // States 0 to `length` in a row, with the goal at the far end and no estimates.
-pub fn corridor(length: Size) -> Listed {
+pub fn row(length: Size) -> Listed {
   two_way(List.filled_by(length, state => (state, state + 1, Cost(1))), goals: [length])
 }

@@ -1,6 +1,5 @@
 // Follows README.md's advice, each time on a grid where it goes badly without.
-import /movenow { DecisionAround, Distance, Learned, Limit, Move, Overflow, World }
-import ../helpers/worlds { two_way }
+import /movenow { DecisionAround, Distance, Learned, Limit, Move, World }
 
 type Cell = (Int, Int)
 type Floor { width: Int, height: Int, walls: Set<Cell>, goal: Cell }
@@ -86,14 +85,4 @@ test "two characters that share a table and revise it find that they're sealed i
   floor = Floor { width: 5, height: 3, walls: Set.of([(3, 0), (3, 1), (3, 2)]), goal: (4, 0) }
   expect play(floor, [(0, 0), (1, 0)], allowance: 100, ticks: 10, revising: 32)
     == [:no_route, :no_route]
-}
-
-test "a pit turns `:no_route` into a failure, unless the moves into it are left out" {
-  // Cell 0 is a pit, and 3 is a wall.
-  var row = two_way([(0, 1, 1), (1, 2, 1)], goals: [4], guesses: [Int.max_value(), 3, 2])
-  var learned = Learned<Int>.new()
-  expect learned.decide(row, 2, 8) fails Overflow {}
-
-  row.exits[1] = [Move { to: 2, cost: 1 }]
-  expect learned.decide(row, 2, 8) == :no_route
 }

@@ -3,7 +3,7 @@ import random
 import /listed { Listed }
 import /movenow { Cost, Distance, Learned, Limit }
 import ../helpers/samples { Guesses, crowd, sample }
-import ../helpers/worlds { corridor, two_way }
+import ../helpers/worlds { row, two_way }
 
 // Returns where the character stands after its turn. One that has arrived leaves the map.
 fn take_turn(
@@ -92,13 +92,13 @@ test "two characters pass each other in a street with two lanes" {
   expect first is none and second is none
 }
 
-test "a character that has waited in a corridor goes straight on once it's clear" {
+test "a character that has waited in a single lane goes straight on once it's clear" {
   var learned = Learned<Int>.new()
   for _ in 0..50 {
-    expect learned.decide_around(corridor(5), 2, Set.of([3]), 8) == :wait
+    expect learned.decide_around(row(5), 2, Set.of([3]), 8) == :wait
   }
 
-  expect play(edit learned, corridor(5), Set.of([2]), 8, ticks: 3) == Set.of([5])
+  expect play(edit learned, row(5), Set.of([2]), 8, ticks: 3) == Set.of([5])
 }
 
 test "after any time in a crowd, each character arrives once it's alone" (seed: u32) {
