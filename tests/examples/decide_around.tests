@@ -1,6 +1,7 @@
 // Examples of single calls of `decide_around`.
 import /listed { Listed }
 import /movenow { Cost, DecisionAround, Distance, Learned, Limit, Move, Overflow, Plan }
+import ../helpers/grids { Cell, Corridor }
 import ../helpers/watched { Notebook, Watch, Watched }
 import ../helpers/worlds { one_way, row, two_way }
 
@@ -164,4 +165,41 @@ test "with a pit as its only free way, a character walks up to a taken goal, or 
   blocked = first_call(world, 0, occupied: [1])
   expect blocked.decision == :wait
   expect blocked.learned.raised == Map.of_pairs([(0, :about(1))])
+}
+
+const east: Cell = (4, 0)
+
+// In README.md's corridor, someone is standing on the goal at the east end, and on each of
+// `others`.
+fn toward_taken_goal(
+  here: Cell,
+  allowance: Limit,
+  others: [Cell] = [],
+  max_steps: Limit = 8,
+) -> DecisionAround<Cell> {
+  var learned = Learned<Cell>.new(), occupied = Set.of(others)
+  occupied.add(east)
+  learned.decide_around(Corridor { goal: east }, here, occupied, allowance, max_steps)
+}
+
+fn go_east(stops: [Cell], expanded: Size) -> DecisionAround<Cell> {
+  :go(Plan { steps: stops.map(to => Move<Cell> { to, cost: 1 }), target: east, expanded })
+}
+
+test "a plan stops just short of a taken goal, or at `max_steps`" {
+  expect toward_taken_goal((0, 0), 9) == go_east([(1, 0), (2, 0), (3, 0)], expanded: 9)
+  expect toward_taken_goal((0, 0), 8) == go_east([(1, 0), (2, 0), (3, 0)], expanded: 8)
+  expect toward_taken_goal((0, 0), 9, max_steps: 1) == go_east([(1, 0)], expanded: 9)
+}
+
+test "a plan goes round others on its way to a taken goal" {
+  expect toward_taken_goal((0, 0), 9, others: [(2, 0)])
+    == go_east([(1, 0), (1, 1), (2, 1), (3, 1), (4, 1)], expanded: 8)
+}
+
+test "a character beside a taken goal makes room with one step, or waits if there's none" {
+  expect toward_taken_goal((3, 0), 8) == go_east([(2, 0)], expanded: 8)
+  expect toward_taken_goal((3, 0), 8, others: [(2, 0)]) == go_east([(3, 1)], expanded: 8)
+  expect toward_taken_goal((3, 0), 8, others: [(2, 0), (3, 1)]) == :wait
+  expect toward_taken_goal((3, 0), 1) == go_east([(3, 1)], expanded: 1)
 }

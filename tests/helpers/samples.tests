@@ -51,7 +51,7 @@ pub fn Sample.made_harder(self, edit rng: random.Rng) -> Sample {
 }
 
 // Up to about half of a sample's states.
-pub fn crowd(edit rng: random.Rng, size: Size) -> Set<Int> {
+pub fn some_states(edit rng: random.Rng, size: Size) -> Set<Int> {
   Set.of(List<Int>.filled_by(rng.below(2 + size / 2), _ => rng.below(size)))
 }
 

@@ -18,3 +18,7 @@ pub fn two_way(roads: [(Int, Int, Cost)], goals: [Int], guesses: [Distance] = []
 pub fn row(length: Size) -> Listed {
   two_way(List.filled_by(length, state => (state, state + 1, Cost(1))), goals: [length])
 }
+
+pub fn is_beside_goal(world: Listed, state: Int) -> Bool {
+  world.moves(state).any(move => world.is_goal(move.to))
+}

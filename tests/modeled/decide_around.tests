@@ -2,9 +2,10 @@
 import random
 import /listed { Listed }
 import ../helpers/model { endless }
-import /movenow { Decision, DecisionAround, Learned, Limit }
-import ../helpers/samples { Guesses, crowd, sample }
+import /movenow { Decision, DecisionAround, Distance, Learned, Limit }
+import ../helpers/samples { Guesses, sample, some_states }
 import ../helpers/watched { Notebook, Watch, Watched, estimates }
+import ../helpers/worlds { is_beside_goal }
 
 // All that a call is given.
 type Call {
@@ -53,7 +54,7 @@ fn calls(seed: u32, guesses: Guesses) -> List<Call> {
     (world, size) = (drawn.world, drawn.truth.size)
     var learned = Learned<Int>.new()
     for _ in 0..8 {
-      (here, occupied) = (rng.below(size), crowd(edit rng, size))
+      (here, occupied) = (rng.below(size), some_states(edit rng, size))
       (allowance, max_steps) = (1 + rng.below(9), 1 + rng.below(5))
       call = Call { learned, world, size, here, occupied, allowance, max_steps }
       learned = call.around(occupied).learned
@@ -121,6 +122,32 @@ test "its expansions, its answer and what it learns are the model's" (seed: u32)
       match model.plan_around(world, before, inside, here, call.occupied, call.max_steps) {
         some(plan) => expect outcome.decision == :go(plan)
         none => expect outcome.decision == :wait
+      }
+    }
+  }
+}
+
+test "a character that knows the way only leaves it beside a taken goal, and by one step" (
+  seed: u32,
+) {
+  var rng = random.new(seed)
+  for _ in 0..10 {
+    drawn = sample(edit rng, :consistent, is_safe: true)
+    truth = drawn.truth.map(distance => Distance(distance else panic("the world is safe")))
+    var world = drawn.world
+    for state, distance in truth { world.guesses[state] = distance }
+
+    for here, distance in truth {
+      var learned = Learned<Int>.new()
+      match learned.decide_around(world, here, world.goals, 1 + rng.below(16), 1 + rng.below(5)) {
+        :go(plan) => {
+          left = truth[plan.steps[plan.steps.size - 1].to]
+          is_on_its_way = plan.steps.sum(step => step.cost) + left == distance
+          expect is_on_its_way or (is_beside_goal(world, here) and plan.steps.size == 1)
+        }
+        :wait => expect is_beside_goal(world, here)
+        :at_goal => expect distance == 0
+        :no_route => panic("a character gave up")
       }
     }
   }

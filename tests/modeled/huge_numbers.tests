@@ -4,7 +4,7 @@ import random
 import /listed { Listed }
 import ../helpers/model { endless }
 import /movenow { Cost, Distance, Learned, Move, Plan, World }
-import ../helpers/samples { Guesses, crowd, sample }
+import ../helpers/samples { Guesses, sample, some_states }
 
 // `most` in the small world is the largest Int in this one, and a higher guess is cut down to it.
 type Magnified { world: Listed, most: Int } where most > 0 and Int.max_value() % most == 0
@@ -83,7 +83,7 @@ fn check_call_around(
   edit rng: random.Rng,
 ) {
   (here, allowance, max_steps) = (rng.below(size), 1 + rng.below(9), 1 + rng.below(5))
-  occupied = crowd(edit rng, size)
+  occupied = some_states(edit rng, size)
   open = model.without(huge.world, occupied, here)
   before = huge.estimates(learned, size)
   inside = model.expansions(open, before, here, allowance, huge.most)

@@ -3,7 +3,7 @@ import json
 import random
 import ../helpers/model { endless }
 import /movenow { Learned, Limit }
-import ../helpers/samples { Guesses, Sample, crowd, sample }
+import ../helpers/samples { Guesses, Sample, sample, some_states }
 import ../helpers/watched { Notebook, Watch, Watched, estimates }
 
 // No sample has more states. A smaller one has no moves from the others, which a table may hold.
@@ -115,7 +115,7 @@ test "through any mix of calls and changes, a pass does what the model says" (se
       4..=5 => agent.meet_harder_moves(edit rng)
       6..=12 => agent.decide(rng.below(agent.drawn.truth.size), 1 + rng.below(4))
       13..=16 => {
-        (here, occupied) = (rng.below(agent.drawn.truth.size), crowd(edit rng, size))
+        (here, occupied) = (rng.below(agent.drawn.truth.size), some_states(edit rng, size))
         agent.decide_around(here, occupied, 1 + rng.below(4))
       }
       else => agent.revise(1 + rng.below(12))

@@ -1,65 +1,12 @@
-// Follows several characters that take turns to move, and share one set of occupied states.
+// Follows several characters that take turns to move.
 import random
-import /listed { Listed }
-import /movenow { Cost, Distance, Learned, Limit }
-import ../helpers/samples { Guesses, crowd, sample }
-import ../helpers/worlds { row, two_way }
+import /movenow { Limit }
+import ../helpers/crowd { Character, Crowd }
+import ../helpers/grids { Cell, Corridor, Grid }
+import ../helpers/samples { Guesses, sample, some_states }
+import ../helpers/worlds { is_beside_goal, row }
 
-// Returns where the character stands after its turn. One that has arrived leaves the map.
-fn take_turn(
-  edit learned: Learned<Int>,
-  world: Listed,
-  here: Int,
-  edit occupied: Set<Int>,
-  allowance: Limit,
-) -> Int? {
-  decision = learned.decide_around(world, here, occupied, allowance)
-  _ = occupied.swap_remove(here)
-  next = match decision {
-    :go(plan) => plan.steps[0].to
-    :wait => here
-    :at_goal => return none
-    :no_route => panic("a character gave up")
-  }
-
-  expect not occupied.has(next)
-  occupied.add(next)
-  next
-}
-
-// Gives each character a turn on every tick, with one table. Returns where those that are left are.
-fn play(
-  edit learned: Learned<Int>,
-  world: Listed,
-  starts: Set<Int>,
-  allowance: Limit,
-  ticks: Size,
-) -> Set<Int> {
-  var occupied = starts
-  for _ in 0..ticks {
-    for here in occupied.keys() {
-      _ = take_turn(edit learned, world, here, edit occupied, allowance)
-    }
-  }
-
-  occupied
-}
-
-// Cells are numbered along each row in turn. A # is a wall, which the guesses ignore.
-fn grid(picture: Str, goal: Int) -> Listed {
-  (width, cells) = (picture.lines()[0].size, picture.replace("\n", ""))
-  var roads = List<(Int, Int, Cost)>(), guesses = List<Distance>()
-  for cell, ground in cells.bytes {
-    guesses.push((cell % width - goal % width).abs() + (cell / width - goal / width).abs())
-    if ground == '#' { continue }
-    if (cell + 1) % width > 0 and cells[cell + 1] == '.' { roads.push((cell, cell + 1, 1)) }
-    if cells.get(cell + width) == '.' { roads.push((cell, cell + width, 1)) }
-  }
-
-  two_way(roads, [goal], guesses)
-}
-
-test "a crowd that shares a table gets out of a dead end" {
+test "a crowd that shares a table gets out of a dead end, whoever moves first" {
   cup = """
     ..........
     .#######..
@@ -69,36 +16,48 @@ test "a crowd that shares a table gets out of a dead end" {
     .#######..
     ..........
     """
-  starts = Set.of([24, 25, 26, 34, 35, 36, 44, 45, 46])
-  var learned = Learned<Int>.new()
-  expect play(edit learned, grid(cup, goal: 39), starts, each(1, 4, 16), ticks: 200).is_empty()
+  (grid, is_shuffled) = (Grid.drawn(cup, goal: (9, 3)), each(false, true))
+  starts = List<Cell>.filled_by(9, n => (4 + n % 3, 2 + n / 3))
+  var crowd = Crowd<Cell>.sharing(starts, each(1, 4, 16)), rng = random.new(1)
+  for _ in 0..200 {
+    if is_shuffled { rng.shuffle(edit crowd.characters) }
+    crowd.play([grid], ticks: 1)
+  }
+
+  expect crowd.has_arrived()
+}
+
+// This and the next follow README.md's advice, on grids where it goes badly without.
+test "two characters that share a table get out of a dead end" {
+  grid = Grid { width: 5, height: 4, goal: (4, 3), walls: Set.of([(1, 1), (2, 2), (1, 3), (3, 3)]) }
+  var crowd = Crowd<Cell>.sharing([(0, 2), (1, 2)], allowance: 1)
+  crowd.play([grid], ticks: 30)
+  expect crowd.has_arrived()
+}
+
+test "two characters that share a table and revise it find that they're sealed in" {
+  grid = Grid { width: 5, height: 3, goal: (4, 0), walls: Set.of([(3, 0), (3, 1), (3, 2)]) }
+  var crowd = Crowd<Cell>.sharing([(0, 0), (1, 0)], allowance: 100)
+  crowd.revising = 32
+  crowd.play([grid], ticks: 10)
+  expect crowd.is_cut_off()
 }
 
 test "two characters pass each other in a street with two lanes" {
-  street = ".....\n....."
-  (eastward, westward) = (grid(street, goal: 4), grid(street, goal: 0))
-  var to_east = Learned<Int>.new(), to_west = Learned<Int>.new(), occupied = Set.of([0, 4])
-  var first: Int? = 0, second: Int? = 4
-  for _ in 0..7 {
-    if first is some(here) {
-      first = take_turn(edit to_east, eastward, here, edit occupied, 8)
-    }
-
-    if second is some(here) {
-      second = take_turn(edit to_west, westward, here, edit occupied, 8)
-    }
-  }
-
-  expect first is none and second is none
+  eastward = Grid { width: 5, height: 2, goal: (4, 0) }
+  var crowd = Crowd<Cell>.separate([(0, 0), (4, 0)], allowance: 8)
+  crowd.play([eastward, Grid { ..eastward, goal: (0, 0) }], ticks: 7)
+  expect crowd.has_arrived()
 }
 
 test "a character that has waited in a single lane goes straight on once it's clear" {
-  var learned = Learned<Int>.new()
+  var crowd = Crowd<Int>.sharing([2], allowance: 8)
   for _ in 0..50 {
-    expect learned.decide_around(row(5), 2, Set.of([3]), 8) == :wait
+    expect crowd.tables[0].decide_around(row(5), 2, Set.of([3]), 8) == :wait
   }
 
-  expect play(edit learned, row(5), Set.of([2]), 8, ticks: 3) == Set.of([5])
+  crowd.play([row(5)], ticks: 3)
+  expect crowd.characters[0].trail == [3, 4, 5]
 }
 
 test "after any time in a crowd, each character arrives once it's alone" (seed: u32) {
@@ -106,16 +65,19 @@ test "after any time in a crowd, each character arrives once it's alone" (seed: 
   var rng = random.new(seed)
   for _ in 0..10 {
     drawn = sample(edit rng, guesses, is_safe: true)
-    (starts, allowance) = (crowd(edit rng, drawn.truth.size), 1 + rng.below(6))
-    var learned = Learned<Int>.new()
-    for here in play(edit learned, drawn.world, starts, allowance, ticks: rng.below(10)) {
-      expect play(edit learned, drawn.world, Set.of([here]), allowance, ticks: 3000).is_empty()
+    starts = some_states(edit rng, drawn.truth.size).keys()
+    var crowd = Crowd<Int>.sharing(starts, allowance: 1 + rng.below(6))
+    for _ in 0..rng.below(10) {
+      rng.shuffle(edit crowd.characters)
+      crowd.play([drawn.world], ticks: 1)
+    }
+
+    for character in copy crowd.characters {
+      crowd.characters = [character]
+      crowd.play([drawn.world], ticks: 3000)
+      expect crowd.has_arrived()
     }
   }
-}
-
-fn is_beside_goal(world: Listed, state: Int) -> Bool {
-  world.moves(state).any(move => world.is_goal(move.to))
 }
 
 test "a character comes up to the goals that stay taken, and keeps coming back" (seed: u32) {
@@ -123,15 +85,15 @@ test "a character comes up to the goals that stay taken, and keeps coming back" 
   var rng = random.new(seed)
   for _ in 0..10 {
     drawn = sample(edit rng, guesses, is_safe: true)
-    (world, allowance) = (drawn.world, 1 + rng.below(16))
-    var learned = Learned<Int>.new(), occupied = copy world.goals
-    var here = rng.below(drawn.truth.size)
-    if world.is_goal(here) { continue }
+    (world, allowance, start) = (drawn.world, 1 + rng.below(16), rng.below(drawn.truth.size))
+    if world.is_goal(start) { continue }
 
-    var visits = 0
+    var crowd = Crowd<Int>.sharing([start] + world.goals.keys(), allowance), visits = 0
+    crowd.does_stay = true
     for _ in 0..3000 {
-      here = take_turn(edit learned, world, here, edit occupied, allowance) else panic("it arrived")
-      if is_beside_goal(world, here) { visits += 1 }
+      crowd.play([world], ticks: 1)
+      expect crowd.characters[0].ending is none
+      if is_beside_goal(world, crowd.characters[0].here) { visits += 1 }
       if visits == 10 { break }
     }
 
@@ -139,28 +101,43 @@ test "a character comes up to the goals that stay taken, and keeps coming back" 
   }
 }
 
-test "a character that knows the way only leaves it beside a taken goal, and by one step" (
-  seed: u32,
-) {
-  var rng = random.new(seed)
-  for _ in 0..10 {
-    drawn = sample(edit rng, :consistent, is_safe: true)
-    truth = drawn.truth.map(distance => Distance(distance else panic("the world is safe")))
-    var world = drawn.world
-    for state, distance in truth { world.guesses[state] = distance }
+// Plays README.md's Ann and Bob, who stay where they arrive.
+fn in_corridor(
+  starts: (Cell, Cell),
+  goals: (Cell, Cell),
+  allowance: Limit,
+  ticks: Size,
+) -> (Character<Cell>, Character<Cell>) {
+  var crowd = Crowd<Cell>.separate([starts.0, starts.1], allowance)
+  crowd.does_stay = true
+  crowd.play([Corridor { goal: goals.0 }, Corridor { goal: goals.1 }], ticks)
+  expect not crowd.characters.any(character => character.ending == :no_route)
+  (crowd.characters[0], crowd.characters[1])
+}
 
-    for here, distance in truth {
-      var learned = Learned<Int>.new()
-      match learned.decide_around(world, here, world.goals, 1 + rng.below(16), 1 + rng.below(5)) {
-        :go(plan) => {
-          left = truth[plan.steps[plan.steps.size - 1].to]
-          is_on_its_way = plan.steps.sum(step => step.cost) + left == distance
-          expect is_on_its_way or (is_beside_goal(world, here) and plan.steps.size == 1)
-        }
-        :wait => expect is_beside_goal(world, here)
-        :at_goal => expect distance == 0
-        :no_route => panic("a character gave up")
-      }
+test "the second to reach a shared goal stays beside it" {
+  (ann, bob) = in_corridor(((0, 0), (0, 1)), goals: ((4, 0), (4, 0)), each(8, 9), ticks: 100)
+  expect ann.here == (4, 0)
+  expect bob.trail[..4] == [(1, 1), (2, 1), (3, 1), (4, 1)]
+  expect bob.trail[4..] == List<Cell>.filled_by(96, n => (3 + n % 2, 1))
+}
+
+test "two characters that step onto each other's goals get past" {
+  (ann, bob) = in_corridor(((0, 0), (2, 0)), goals: ((3, 0), (1, 0)), each(8, 9), ticks: 7)
+  expect ann.trail == [(1, 0), (2, 0), (3, 0)]
+  expect bob.trail == [(3, 0), (3, 1), (2, 1), (1, 1), (1, 0)]
+}
+
+test "two characters reach their goals within 7 ticks, wherever they start and end" {
+  allowance: Limit = each(8, 9)
+  cells = List<Cell>.filled_by(10, n => (n / 2, n % 2))
+  pairs = cells.flat_map(a => cells.filter(b => b != a).map(b => (a, b)))
+  expect pairs.size * pairs.size == 8100
+
+  for starts in pairs {
+    for goals in pairs {
+      (ann, bob) = in_corridor(starts, goals, allowance, ticks: 7)
+      expect (ann.here, bob.here) == goals
     }
   }
 }

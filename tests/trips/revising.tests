@@ -1,6 +1,7 @@
 // Follows agents that revise and decide on every tick, until their trips end.
 import random
-import /movenow { Distance, Learned, Limit, Move, World }
+import /movenow { Learned, Limit, World }
+import ../helpers/grids { Cell, Grid }
 import ../helpers/samples { Guesses, sample }
 
 type Tick<State> = moved(State) | arrived | cut_off
@@ -46,45 +47,8 @@ test "once the world stops changing, every trip arrives or is found to be cut of
   }
 }
 
-type Cell = (Int, Int)
-
-// Moves go in eight directions, and a diagonal needs both cells beside it open.
-type Grid { side: Int, walls: Set<Cell>, goal: Cell }
-
-fn Grid.is_open(self, x: Int, y: Int) -> Bool {
-  0 <= x < @side and 0 <= y < @side and not @walls.has((x, y))
-}
-
-Grid is World {
-  State = Cell
-
-  fn moves(self, cell: Cell) -> List<Move<Cell>> {
-    (x, y) = cell
-    var moves = List<Move<Cell>>()
-    for to_y in y - 1..=y + 1 {
-      for to_x in x - 1..=x + 1 {
-        if (to_x, to_y) == cell or not @is_open(to_x, to_y) { continue }
-        if to_x == x or to_y == y {
-          moves.push(Move { to: (to_x, to_y), cost: 10 })
-        } else if @is_open(to_x, y) and @is_open(x, to_y) {
-          moves.push(Move { to: (to_x, to_y), cost: 14 })
-        }
-      }
-    }
-
-    moves
-  }
-
-  fn is_goal(self, cell: Cell) -> Bool { cell == @goal }
-
-  fn estimate(self, cell: Cell) -> Distance {
-    (across, down) = ((cell.0 - @goal.0).abs(), (cell.1 - @goal.1).abs())
-    10 * max(across, down) + 4 * min(across, down)
-  }
-}
-
 test "an agent whose goal is walled off finds that there's no route" {
-  var grid = Grid { side: 32, walls: Set(), goal: (29, 29) }
+  var grid = Grid { width: 32, height: 32, goal: (29, 29), has_diagonals: true }
   for along in 28..=30 {
     grid.walls.extend([(along, 28), (along, 30), (28, along), (30, along)])
   }
@@ -104,7 +68,7 @@ test "an agent whose goal is walled off finds that there's no route" {
 }
 
 test "an agent leaves a large dead end, though its goal keeps shifting" {
-  var grid = Grid { side: 128, walls: Set(), goal: (120, 64) }
+  var grid = Grid { width: 128, height: 128, goal: (120, 64), has_diagonals: true }
   for y in 34..=94 { grid.walls.add((90, y)) }
   for x in 40..=90 { grid.walls.extend([(x, 34), (x, 94)]) }
 
@@ -124,4 +88,25 @@ test "an agent leaves a large dead end, though its goal keeps shifting" {
   }
 
   panic("the agent didn't arrive")
+}
+
+// This follows README.md's advice. A change every 40 ticks would leave it too little time.
+test "an agent that has time to use each pass gets round a dead end, though its goal shifts" {
+  var grid = Grid { width: 32, height: 32, goal: (30, 16) }
+  for along in 8..=24 { grid.walls.extend([(24, along), (along, 8), (along, 24)]) }
+
+  var learned = Learned<Cell>.new(), here: Cell = (0, 16)
+  for tick in 1..=1000 {
+    _ = learned.revise(grid, 32)
+    :go(plan) = learned.decide(grid, here, 8) else break
+    here = plan.steps[0].to
+    if here == grid.goal { break }
+
+    if tick % 80 == 0 {
+      grid.goal = (30, 16 + tick / 80 % 2)
+      learned = learned.carry_over()
+    }
+  }
+
+  expect here == grid.goal
 }
