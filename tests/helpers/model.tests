@@ -1,5 +1,5 @@
-// A slow, plain model of calls and passes, from NOTES.md. Nothing here calls the package's code.
-// States are numbered from 0, and a list of estimates has one for each state.
+// A slow, plain model of calls and passes, from README.md and NOTES.md. Nothing here calls the
+// package's code. States are numbered from 0, and a list of estimates has one for each state.
 import /listed { Listed }
 import /movenow { Move, Plan }
 

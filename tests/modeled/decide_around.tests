@@ -1,74 +1,14 @@
 // Checks calls of `decide_around` in random crowds, against `decide` and against the slow model.
 import random
-import /listed { Listed }
+import /movenow { Distance, Learned }
+import ../helpers/calls { Call, calls }
 import ../helpers/model { endless }
-import /movenow { Decision, DecisionAround, Distance, Learned, Limit }
-import ../helpers/samples { Guesses, sample, some_states }
-import ../helpers/watched { Notebook, Watch, Watched, estimates }
+import ../helpers/samples { Guesses, sample }
 import ../helpers/worlds { is_beside_goal }
 
-// All that a call is given.
-type Call {
-  learned: Learned<Int>,
-  world: Listed,
-  size: Size,
-  here: Int,
-  occupied: Set<Int>,
-  allowance: Limit,
-  max_steps: Limit,
-}
-
-type Outcome { decision: DecisionAround<Int>, inside: List<Int>, learned: Learned<Int> }
-
-fn Call.around(self, occupied: Set<Int>) -> Outcome {
-  var learned = @learned, notebook = Notebook {}
-  decision = with Watch = edit notebook {
-    learned.decide_around(Watched { world: @world }, @here, occupied, @allowance, @max_steps)
-  }
-
-  Outcome { decision, inside: notebook.states, learned }
-}
-
-fn Call.alone_in(self, world: Listed) -> Outcome {
-  var learned = @learned, notebook = Notebook {}
-  decision = with Watch = edit notebook {
-    learned.decide(Watched { world }, @here, @allowance, @max_steps)
-  }
-
-  Outcome { decision: widened(decision), inside: notebook.states, learned }
-}
-
-fn widened(decision: Decision<Int>) -> DecisionAround<Int> {
-  match decision {
-    :go(plan) => :go(plan)
-    :at_goal => :at_goal
-    :no_route => :no_route
-  }
-}
-
-// Calls from random states in each of several worlds. Each has the table that the last one left.
-fn calls(seed: u32, guesses: Guesses) -> List<Call> {
-  var rng = random.new(seed), made = List<Call>()
-  for _ in 0..10 {
-    drawn = sample(edit rng, guesses, is_safe: false)
-    (world, size) = (drawn.world, drawn.truth.size)
-    var learned = Learned<Int>.new()
-    for _ in 0..8 {
-      (here, occupied) = (rng.below(size), some_states(edit rng, size))
-      (allowance, max_steps) = (1 + rng.below(9), 1 + rng.below(5))
-      call = Call { learned, world, size, here, occupied, allowance, max_steps }
-      learned = call.around(occupied).learned
-      made.push(call)
-    }
-  }
-
-  made
-}
-
 test "it expands and plans as `decide` does without the moves into occupied states" (seed: u32) {
-  for call in calls(seed, each(Guesses.all)) {
-    around = call.around(call.occupied)
-    alone = call.alone_in(model.without(call.world, call.occupied, call.here))
+  for (call, around) in calls(seed, each(Guesses.all), :among_others) {
+    alone = Call { ..call, world: model.without(call.world, call.occupied, call.here) }.make(:alone)
     expect around.inside == alone.inside
 
     if around.decision is :go(plan) and call.occupied.has(plan.target) {
@@ -82,37 +22,34 @@ test "it expands and plans as `decide` does without the moves into occupied stat
 }
 
 test "with nobody else about, the answer and the table are those of `decide`" (seed: u32) {
-  for call in calls(seed, each(Guesses.all)) {
-    alone = call.alone_in(call.world)
-    expect call.around(Set()) == alone
-    expect call.around(Set.of([call.here])) == alone
+  for (call, _) in calls(seed, each(Guesses.all), :among_others) {
+    alone = call.make(:alone)
+    expect Call { ..call, occupied: Set() }.make(:among_others) == alone
+    expect Call { ..call, occupied: Set.of([call.here]) }.make(:among_others) == alone
   }
 }
 
 test "occupied states that the lookahead doesn't meet make no difference" (seed: u32) {
-  for call in calls(seed, each(Guesses.all)) {
-    around = call.around(call.occupied)
+  for (call, around) in calls(seed, each(Guesses.all), :among_others) {
     met = around.inside.flat_map(state => call.world.moves(state).map(move => move.to))
     var packed = Set<Int>()
-    for state in 0..call.size {
+    for state in 0..call.truth.size {
       if call.occupied.has(state) or not met.has(state) { packed.add(state) }
     }
 
-    expect call.around(packed) == around
+    expect Call { ..call, occupied: packed }.make(:among_others) == around
   }
 }
 
 test "its expansions, its answer and what it learns are the model's" (seed: u32) {
-  for call in calls(seed, each(Guesses.all)) {
-    (world, here) = (call.world, call.here)
+  for (call, outcome) in calls(seed, each(Guesses.all), :among_others) {
+    (world, here, before) = (call.world, call.here, call.before)
     open = model.without(world, call.occupied, here)
-    before = estimates(call.learned, world, call.size)
     inside = model.expansions(open, before, here, call.allowance)
     after = model.corrected(world, before, inside)
 
-    outcome = call.around(call.occupied)
     expect outcome.inside == inside
-    expect estimates(outcome.learned, world, call.size) == after
+    expect outcome.after == after
 
     if world.is_goal(here) {
       expect outcome.decision == :at_goal

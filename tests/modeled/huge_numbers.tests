@@ -2,9 +2,10 @@
 // with its numbers multiplied up, and the model gets the small world, where every sum is exact.
 import random
 import /listed { Listed }
+import ../helpers/calls { Company, answer }
 import ../helpers/model { endless }
 import /movenow { Cost, Distance, Learned, Move, Plan, World }
-import ../helpers/samples { Guesses, sample, some_states }
+import ../helpers/samples { Guesses, sample }
 
 // `most` in the small world is the largest Int in this one, and a higher guess is cut down to it.
 type Magnified { world: Listed, most: Int } where most > 0 and Int.max_value() % most == 0
@@ -36,62 +37,25 @@ fn Magnified.capped(self, exact: [Int]) -> List<Int> {
   exact.map(distance => if distance == endless { endless } else { min(distance, @most) })
 }
 
-fn check_call(huge: Magnified, size: Size, edit learned: Learned<Int>, edit rng: random.Rng) {
-  (here, allowance, max_steps) = (rng.below(size), 1 + rng.below(9), 1 + rng.below(5))
-  before = huge.estimates(learned, size)
-  inside = model.expansions(huge.world, before, here, allowance, huge.most)
-  exact = model.corrected(huge.world, before, inside)
-  is_too_far = huge.most < exact[here] < endless
-
-  decision = learned.decide(huge, here, allowance, max_steps) catch _ {
-    expect is_too_far and huge.estimates(learned, size) == before
-    return
-  }
-
-  expect not is_too_far
-  expect huge.estimates(learned, size) == huge.capped(exact)
-
-  if exact[here] == endless {
-    expect decision == :no_route
-  } else if huge.world.is_goal(here) {
-    expect decision == :at_goal
-  } else {
-    route = model.route(huge.world, exact, inside, here)
-    steps = route.first_items(max_steps).map(move => huge.enlarge(move))
-    expect decision == :go(Plan { steps, target: route[route.size - 1].to, expanded: inside.size })
-  }
-}
-
-test "a call plans as if sums had no limit, and fails just when its best way is too far" (
-  seed: u32,
-) {
-  (guesses, most) = (each(Guesses.all), each(7, 49))
-  var rng = random.new(seed)
-  for _ in 0..10 {
-    drawn = sample(edit rng, guesses, is_safe: false)
-    var learned = Learned<Int>.new()
-    for _ in 0..8 {
-      check_call(Magnified { world: drawn.world, most }, drawn.truth.size, edit learned, edit rng)
-    }
-  }
-}
-
-fn check_call_around(
+fn check_call(
   huge: Magnified,
   size: Size,
+  company: Company,
   edit learned: Learned<Int>,
   edit rng: random.Rng,
 ) {
   (here, allowance, max_steps) = (rng.below(size), 1 + rng.below(9), 1 + rng.below(5))
-  occupied = some_states(edit rng, size)
+  occupied = company.draw(edit rng, size)
   open = model.without(huge.world, occupied, here)
   before = huge.estimates(learned, size)
   inside = model.expansions(open, before, here, allowance, huge.most)
   exact = model.corrected(huge.world, before, inside)
   around = model.corrected(open, before, inside)
+
+  // With nobody else about, `around` is `exact`, so this is just when the best way is too far.
   is_too_far = huge.most < exact[here] and around[here] < endless
 
-  decision = learned.decide_around(huge, here, occupied, allowance, max_steps) catch _ {
+  decision = answer(edit learned, company, huge, here, occupied, allowance, max_steps) catch _ {
     expect is_too_far and huge.estimates(learned, size) == before
     return
   }
@@ -112,19 +76,28 @@ fn check_call_around(
   }
 }
 
-test "a call that goes round others fails only if the ways through them are too far as well" (
-  seed: u32,
-) {
-  (guesses, most) = (each(Guesses.all), each(7, 49))
+fn check_calls(seed: u32, company: Company, guesses: Guesses, most: Int) {
   var rng = random.new(seed)
   for _ in 0..10 {
     drawn = sample(edit rng, guesses, is_safe: false)
     huge = Magnified { world: drawn.world, most }
     var learned = Learned<Int>.new()
     for _ in 0..8 {
-      check_call_around(huge, drawn.truth.size, edit learned, edit rng)
+      check_call(huge, drawn.truth.size, company, edit learned, edit rng)
     }
   }
+}
+
+test "a call plans as if sums had no limit, and fails just when its best way is too far" (
+  seed: u32,
+) {
+  check_calls(seed, :alone, each(Guesses.all), most: each(7, 49))
+}
+
+test "a call that goes round others fails only if the ways through them are too far as well" (
+  seed: u32,
+) {
+  check_calls(seed, :among_others, each(Guesses.all), most: each(7, 49))
 }
 
 test "a pass revises as if sums had no limit, and then stops at the largest Int" (seed: u32) {

@@ -1,8 +1,8 @@
 // Checks passes against a slow model, as an agent mixes its calls and its world changes.
 import json
 import random
-import ../helpers/model { endless }
 import /movenow { Learned, Limit }
+import ../helpers/model { endless }
 import ../helpers/samples { Guesses, Sample, sample, some_states }
 import ../helpers/watched { Notebook, Watch, Watched, estimates }
 
