@@ -22,7 +22,7 @@
 
 ## Other rules
 - A goal's estimate is 0, whatever the user's function says. No call expands a goal, or a state
-  that it or an earlier call has marked as unreachable.
+  that's known to be unreachable.
 - The lookahead expands next the state with the least cost so far plus estimate. A tie goes to the
   one that's further along, and then to the one that was found first. A state is expanded only once,
   so a cheaper way to it that turns up later doesn't move up the states beyond it.
