@@ -215,6 +215,7 @@ fn Learned.remember(edit self, area: Neighborhood<State>, corrected: [Corrected]
   claim identical(@pass, old @pass) and @keeps_numbers(old self)
 
   for number, node in area.nodes {
+    // The table has the changed estimates of the nodes so far.
     invariant is_stored(old self, self, area, corrected, number)
 
     estimate = corrected[number].estimate

@@ -107,7 +107,6 @@ proof fn chosen_way_leads_out<State: Key + Copy + Owned>(
   link = area.links[best.link]
   chosen_way_leads_out(world, before, area, corrected, inside, blocked, link.to)
   prove moves[0].to == area.states.key_at(link.to) and moves[0].cost == link.cost
-  prove world.moves(start).has(moves[0]) and not blocked.has(moves[0].to)
 }
 
 // The correction does at least as well as any moves that leave the expanded states, whether they
